@@ -1,0 +1,21 @@
+# Notes
+
+## Open questions about the spec
+- **What if the table doesn't say who leads a group?** The spec is silent. The conversion fails and
+  names the group, since a guess would give wrong links silently. A table can name its own fallback.
+- **How high is a link lifted?** The spec says "a higher item". Here it's the nearest one that will
+  do. Tools that lift the shortest link a step at a time may lift some links further.
+- **What are the groups that are built from links?** The spec gives them no shape or kind. Here each
+  item that has dependents leads one flat group, whose kind the caller chooses by the item's kind.
+
+## Rules that must always hold
+1. My items come out as they went in, in the same order.
+2. Each item has exactly one head, except the one root, and following heads always leads to the root.
+3. Every group covers an unbroken run of items, and two groups are either nested or apart.
+4. The child that my table names leads its group, and every other child's leader is linked to it.
+5. A link is only lifted if it skips over an outsider, and only to an item above its head.
+6. Groups turned into links, and back with the record, are exactly the groups that I had.
+7. Links turned into groups, and back with the record, are exactly the links that I had.
+
+## Other rules
+- An outsider to a link is an item between its two ends that doesn't descend from its head.
