@@ -1,3 +1,13 @@
 // Converts between nested groups over a sequence and trees of direct links between its items.
 
 pub module
+
+import ./core/item
+import ./core/tree
+
+pub type Item = item.Item
+
+pub type Tree = tree.Tree
+pub type Group = tree.Group
+pub type Node = tree.Node
+pub type TreeError = tree.TreeError

@@ -1,0 +1,17 @@
+// Inputs that the tests share.
+
+import ./item { Item }
+import ./tree { Group, Tree }
+
+// Items of the kinds a and b by turns, whose texts are their positions.
+pub fn items(size: Int) -> List<Item> {
+  List.filled_by(size, at => Item { kind: if at % 2 == 0 { "a" } else { "b" }, text: "{at}" })
+}
+
+pub fn span(start: Size, end: Size) -> Group { Group { kind: "G", start, end } }
+
+pub fn sentence() -> Tree {
+  subject = Tree.group("NP", [Tree.item("D", "the"), Tree.item("N", "dog")])
+  object = Tree.group("NP", [Tree.item("N", "cats")])
+  Tree.group("S", [subject, Tree.group("VP", [Tree.item("V", "chased"), object])])
+}

@@ -1,0 +1,190 @@
+// Nested groups over a sequence of items.
+//
+// A tree is two flat lists, so nothing here recurses and no tree is too deep.
+
+import ./item { Item }
+
+// A group of the items from start up to, but not including, end.
+pub data Group { kind: Text, start: Size, end: Size }
+
+// A part of a tree, by its position in the tree's items or in its groups.
+pub type Node = item(Size) | group(Size)
+
+// The groups are listed in the order that they close, so each comes after all that it holds.
+pub type Tree { pub readonly items: List<Item>, pub readonly groups: List<Group> }
+  claim is_tree(@items.size, @groups)
+
+Tree is Equal
+
+// A number is a position in the list of groups.
+pub type TreeError = no_items | bad_range(Size) | out_of_order(Size) | overlap(Size, Size) | no_root
+
+TreeError is Shown {
+  fn text(self) -> Text {
+    match self {
+      :no_items => "a tree needs at least one item"
+      :bad_range(group) => "group {group} is empty, or goes past the last item"
+      :out_of_order(group) => "group {group} is listed after a group that closes later"
+      :overlap(first, second) => "groups {first} and {second} overlap, but neither holds the other"
+      :no_root => "no group holds all of the items"
+    }
+  }
+}
+
+// Each group is an unbroken run of items, and is either after each earlier group or around it. The
+// last one holds everything, unless the tree is just one item.
+pub spec fn is_tree(size: Int, groups: [Group]) -> Bool {
+  (every group in groups { group.start < group.end <= size })
+    and are_nested(groups)
+    and if groups.last() is some(root) { root.start == 0 and root.end == size } else { size == 1 }
+}
+
+pub spec fn are_nested(groups: [Group]) -> Bool {
+  every b in 0..groups.size {
+    every a in 0..b {
+      groups[a].end <= groups[b].start
+        or (groups[b].start <= groups[a].start and groups[a].end <= groups[b].end)
+    }
+  }
+}
+
+// Makes a tree from groups that are listed in the order that they close. Of two groups with the
+// same items, the earlier is the inner one.
+pub fn Tree.new(take items: List<Item>, take groups: List<Group>) -> Tree fails TreeError {
+  claim succeeds == is_tree((old items).size, old groups)
+  claim if succeeds { result.items == old items and result.groups == old groups }
+
+  if items.is_empty() { fail :no_items }
+  check_nesting(items.size, groups)
+  has_root = match groups.last() {
+    some(last) => last.start == 0 and last.end == items.size
+    none => items.size == 1
+  }
+
+  if not has_root { fail :no_root }
+  Tree { items, groups }
+}
+
+fn check_nesting(size: Size, groups: [Group]) fails TreeError {
+  claim succeeds
+    == ((every group in groups { group.start < group.end <= size }) and are_nested(groups))
+
+  // The groups so far that no other one holds, from left to right.
+  var outermost = List<Size>()
+  for at, group in groups {
+    invariant every a in 0..at { groups[a].start < groups[a].end <= size }
+    invariant are_nested(groups[..at])
+    invariant every a in 0..at { groups[a].end <= groups[at - 1].end }
+    invariant every a in outermost { a < at }
+    invariant hides_the_rest(groups, outermost, at, none)
+
+    if not group.start < group.end <= size { fail :bad_range(at) }
+    if at > 0 and group.end < groups[at - 1].end { fail :out_of_order(at) }
+    while outermost.last() is some(earlier) and groups[earlier].end > group.start {
+      invariant every a in outermost { a < at }
+      invariant hides_the_rest(groups, outermost, at, group.start)
+
+      if groups[earlier].start < group.start {
+        fail if groups[earlier].end == group.end {
+          :out_of_order(at)
+        } else {
+          :overlap(earlier, at)
+        }
+      }
+
+      _ = outermost.pop()
+    }
+
+    outermost.push(at)
+  }
+}
+
+// Each of the first count groups that isn't in the list starts no earlier than the next one that
+// is.
+spec fn hides_the_rest(groups: [Group], outermost: [Size], count: Int, last_start: Size?) -> Bool {
+  0 <= count <= groups.size
+    and (every a in outermost { a < count })
+    and (every k in 0..outermost.size {
+      every a in 0..=outermost[k] {
+        (k > 0 and a <= outermost[k - 1]) or groups[a].start >= groups[outermost[k]].start
+      }
+    })
+    and every a in 0..count {
+      (outermost.size > 0 and a <= outermost[outermost.size - 1])
+        or (last_start is some(start) and groups[a].start >= start)
+    }
+}
+
+// Makes a tree of one item.
+pub fn Tree.item(take kind: Text, take text: Text) -> Tree {
+  Tree { items: [Item { kind, text }], groups: [] }
+}
+
+// Puts a group around some trees, and fails if there are none. This goes through all that they
+// hold, so Tree.new is the faster way to make a tree that's thousands of groups deep.
+pub fn Tree.group(take kind: Text, children: [Tree]) -> Tree fails TreeError {
+  var items = List<Item>(), groups = List<Group>()
+  for child in children {
+    for inner in child.groups {
+      groups.push(Group { ..inner, start: inner.start + items.size, end: inner.end + items.size })
+    }
+
+    items.extend(child.items)
+  }
+
+  groups.push(Group { kind, start: 0, end: items.size })
+  Tree.new(items, groups)
+}
+
+pub fn Tree.root(self) -> Node {
+  if @groups.is_empty() { :item(0) } else { :group(@groups.size - 1) }
+}
+
+pub fn Tree.kind(self, node: Node) -> Str {
+  match node {
+    :item(at) => @items[at].kind
+    :group(at) => @groups[at].kind
+  }
+}
+
+// Returns what a group holds directly, from left to right.
+pub fn Tree.children(self, group: Size) -> List<Node> {
+  require group < @groups.size
+
+  var children = List<Node>(), end = @groups[group].end
+  while end > @groups[group].start {
+    // The child that ends here is the last earlier group that does, or else an item.
+    closed = @groups[..group].partition_point(earlier => earlier.end <= end)
+    if closed > 0 and @groups[closed - 1].end == end {
+      children.push(:group(closed - 1))
+      end = @groups[closed - 1].start
+    } else {
+      end -= 1
+      children.push(:item(end))
+    }
+  }
+
+  children.reverse()
+  children
+}
+
+// Shows a tree as in "(NP (D the) (N dog))". That's for people to read, so nothing is escaped.
+pub Tree is Shown {
+  fn text(self) -> Text {
+    var opening = List.filled(@items.size, List<Size>()), closing = List.filled(@items.size, 0)
+    for at, group in reverse @groups {
+      opening[group.start].push(at)
+      closing[group.end - 1] += 1
+    }
+
+    var text = ""
+    for at, item in @items {
+      if at > 0 { text.add(" ") }
+      for group in opening[at] { text.add("({@groups[group].kind} ") }
+      text.add("({item.kind} {item.text})")
+      text.add(")".repeat(closing[at]))
+    }
+
+    text
+  }
+}
