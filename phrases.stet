@@ -3,6 +3,7 @@
 pub module
 
 import ./core/item
+import ./core/links
 import ./core/tree
 
 pub type Item = item.Item
@@ -11,3 +12,6 @@ pub type Tree = tree.Tree
 pub type Group = tree.Group
 pub type Node = tree.Node
 pub type TreeError = tree.TreeError
+
+pub type Links = links.Links
+pub type LinksError = links.LinksError

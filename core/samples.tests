@@ -15,3 +15,20 @@ pub fn sentence() -> Tree {
   object = Tree.group("NP", [Tree.item("N", "cats")])
   Tree.group("S", [subject, Tree.group("VP", [Tree.item("V", "chased"), object])])
 }
+
+// Every way to give each item a head or none, whether or not it makes a tree.
+pub fn all_heads(size: Int) -> List<List<Size?>> {
+  var lists: List<List<Size?>> = [[]]
+  for at in 0..size {
+    var longer = List<List<Size?>>()
+    for list in lists {
+      for head in 0..size {
+        longer.push(list + [if head == at { none } else { some(Size(head)) }])
+      }
+    }
+
+    lists = longer
+  }
+
+  lists
+}
