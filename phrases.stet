@@ -4,6 +4,7 @@ pub module
 
 import ./core/item
 import ./core/links
+import ./core/rules
 import ./core/tree
 
 pub type Item = item.Item
@@ -15,3 +16,7 @@ pub type TreeError = tree.TreeError
 
 pub type Links = links.Links
 pub type LinksError = links.LinksError
+
+pub type Rules = rules.Rules
+pub type Pick = rules.Pick
+pub type NoLeader = rules.NoLeader

@@ -1,6 +1,7 @@
 // Inputs that the tests share.
 
 import ./item { Item }
+import ./rules { Rules }
 import ./tree { Group, Tree }
 
 // Items of the kinds a and b by turns, whose texts are their positions.
@@ -31,4 +32,12 @@ pub fn all_heads(size: Int) -> List<List<Size?>> {
   }
 
   lists
+}
+
+pub fn english() -> Rules {
+  var rules = Rules {}
+  rules.by_kind["S"] = [:first_of(["VP"])]
+  rules.by_kind["VP"] = [:first_of(["V"])]
+  rules.by_kind["NP"] = [:last_of(["N"])]
+  rules
 }
