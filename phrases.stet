@@ -3,6 +3,7 @@
 pub module
 
 import ./core/item
+import ./core/linking
 import ./core/links
 import ./core/rules
 import ./core/tree
@@ -20,3 +21,16 @@ pub type LinksError = links.LinksError
 pub type Rules = rules.Rules
 pub type Pick = rules.Pick
 pub type NoLeader = rules.NoLeader
+
+pub type Spine = linking.Spine
+
+// The record that restore_tree needs. It has a spine for each item.
+pub data TreeRecord { spines: List<Spine> }
+
+// Turns groups into links. The rules pick the child that leads each group, and every other child's
+// leader is linked to that one's.
+pub fn to_links(tree: Tree, rules: Rules) -> (Links, TreeRecord) fails NoLeader {
+  leaders = rules.leaders(tree)
+  (links, spines) = linking.link(tree, leaders) catch _ { panic("a child leads each group") }
+  (links, TreeRecord { spines })
+}
