@@ -2,6 +2,7 @@
 
 pub module
 
+import ./core/building
 import ./core/item
 import ./core/linking
 import ./core/links
@@ -23,6 +24,7 @@ pub type Pick = rules.Pick
 pub type NoLeader = rules.NoLeader
 
 pub type Spine = linking.Spine
+pub type WrongRecord = linking.WrongRecord
 
 // The record that restore_tree needs. It has a spine for each item.
 pub data TreeRecord { spines: List<Spine> }
@@ -33,4 +35,9 @@ pub fn to_links(tree: Tree, rules: Rules) -> (Links, TreeRecord) fails NoLeader 
   leaders = rules.leaders(tree)
   (links, spines) = linking.link(tree, leaders) catch _ { panic("a child leads each group") }
   (links, TreeRecord { spines })
+}
+
+// Undoes to_links. It fails unless there's a tree that has these links and this record.
+pub fn restore_tree(links: Links, record: TreeRecord) -> Tree fails WrongRecord {
+  building.build(links, record.spines).0
 }
