@@ -4,6 +4,7 @@ pub module
 
 import ./core/building
 import ./core/item
+import ./core/lifting
 import ./core/linking
 import ./core/links
 import ./core/rules
@@ -23,6 +24,7 @@ pub type Rules = rules.Rules
 pub type Pick = rules.Pick
 pub type NoLeader = rules.NoLeader
 
+pub type Lift = lifting.Lift
 pub type Spine = linking.Spine
 pub type WrongRecord = linking.WrongRecord
 
@@ -41,3 +43,10 @@ pub fn to_links(tree: Tree, rules: Rules) -> (Links, TreeRecord) fails NoLeader 
 pub fn restore_tree(links: Links, record: TreeRecord) -> Tree fails WrongRecord {
   building.build(links, record.spines).0
 }
+
+// Lifts each link that skips over an outsider, which is an item that doesn't descend from the
+// link's head. It goes to the nearest ancestor from which it skips none, and then no links cross.
+pub fn lift(links: Links) -> (Links, List<Lift>) { lifting.lift(links) }
+
+// Undoes lift. It fails unless lifting the result gives these links and these lifts.
+pub fn lower(links: Links, lifts: [Lift]) -> Links fails WrongRecord { lifting.lower(links, lifts) }
