@@ -44,6 +44,26 @@ pub fn restore_tree(links: Links, record: TreeRecord) -> Tree fails WrongRecord 
   building.build(links, record.spines).0
 }
 
+// The record that restore_links needs. It has the leader of each group, and the links that were
+// lifted.
+pub data LinksRecord { leaders: List<Size>, lifts: List<Lift> }
+
+// Turns links into groups. After lifting, each item that has dependents leads a group of itself and
+// its descendants. group_kinds gives that group's kind by the item's, and where it doesn't, the
+// group has the item's kind.
+pub fn to_tree(links: Links, group_kinds: Map<Text, Text> = Map()) -> (Tree, LinksRecord) {
+  (lifted, lifts) = lifting.lift(links)
+  spines = building.flat_spines(lifted, group_kinds)
+  (built, leaders) = building.build(lifted, spines) catch _ { panic("lifted links don't cross") }
+  (built, LinksRecord { leaders, lifts })
+}
+
+// Undoes to_tree. It fails if the record's leaders don't fit the groups, or its lifts the links.
+pub fn restore_links(tree: Tree, record: LinksRecord) -> Links fails WrongRecord {
+  (lifted, _) = linking.link(tree, record.leaders)
+  lifting.lower(lifted, record.lifts)
+}
+
 // Lifts each link that skips over an outsider, which is an item that doesn't descend from the
 // link's head. It goes to the nearest ancestor from which it skips none, and then no links cross.
 pub fn lift(links: Links) -> (Links, List<Lift>) { lifting.lift(links) }
