@@ -2,6 +2,7 @@
 
 pub module
 
+import json { Json }
 import ./core/building
 import ./core/item
 import ./core/lifting
@@ -29,7 +30,7 @@ pub type Spine = linking.Spine
 pub type WrongRecord = linking.WrongRecord
 
 // The record that restore_tree needs. It has a spine for each item.
-pub data TreeRecord { spines: List<Spine> }
+pub data TreeRecord is Json { spines: List<Spine> }
 
 // Turns groups into links. The rules pick the child that leads each group, and every other child's
 // leader is linked to that one's.
@@ -46,7 +47,7 @@ pub fn restore_tree(links: Links, record: TreeRecord) -> Tree fails WrongRecord 
 
 // The record that restore_links needs. It has the leader of each group, and the links that were
 // lifted.
-pub data LinksRecord { leaders: List<Size>, lifts: List<Lift> }
+pub data LinksRecord is Json { leaders: List<Size>, lifts: List<Lift> }
 
 // Turns links into groups. After lifting, each item that has dependents leads a group of itself and
 // its descendants. group_kinds gives that group's kind by the item's, and where it doesn't, the

@@ -4,12 +4,13 @@
 // item is linked to the nearest of its ancestors that reaches it, which is most often its own head.
 // No lower ancestor would do, since its group would have to hold an outsider.
 
+import json { Json }
 import ./ancestry { Family }
 import ./linking { WrongRecord }
 import ./links { Links }
 
 // The head of an item was changed from one item to another.
-pub data Lift { item: Size, from: Size, to: Size }
+pub data Lift is Json { item: Size, from: Size, to: Size }
 
 // Returns links that don't cross, and the lifts that made them, in the order of their items.
 pub fn lift(links: Links) -> (Links, List<Lift>) {

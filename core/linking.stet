@@ -1,12 +1,13 @@
 // Turns groups into links, given the leader of each group.
 
+import json { Json }
 import ./links { Links }
 import ./tree { Tree }
 
 // What the links leave out about one item. kinds has the kinds of the groups that it leads, from
 // the innermost out. level says which of its head's groups it joins, as a position in the head's
 // kinds. The root's level is 0.
-pub data Spine { kinds: List<Text> = [], level: Size = 0 }
+pub data Spine is Json { kinds: List<Text> = [], level: Size = 0 }
 
 // A record doesn't fit the tree or the links that it was given with.
 pub data WrongRecord {}

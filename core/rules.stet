@@ -1,5 +1,6 @@
 // Head rules, which say which child leads each kind of group.
 
+import json { Json }
 import ./tree { Node, Tree }
 
 // A way to pick a child. first_of and last_of pick the first or the last child that has any of the
@@ -8,7 +9,7 @@ pub type Pick = first | last | first_of(List<Text>) | last_of(List<Text>)
 
 // The picks for a group's kind are tried in order, and then the fallback's, until one finds a
 // child. An only child leads its group, whatever the rules say.
-pub data Rules { by_kind: Map<Text, List<Pick>> = Map(), fallback: List<Pick> = [] }
+pub data Rules is Json { by_kind: Map<Text, List<Pick>> = Map(), fallback: List<Pick> = [] }
 
 // The rules picked none of the children of the group at this position in the tree's groups.
 pub data NoLeader { group: Size, kind: Text }

@@ -2,10 +2,11 @@
 //
 // A tree is two flat lists, so nothing here recurses and no tree is too deep.
 
+import json { Json }
 import ./item { Item }
 
 // A group of the items from start up to, but not including, end.
-pub data Group { kind: Text, start: Size, end: Size }
+pub data Group is Json { kind: Text, start: Size, end: Size }
 
 // A part of a tree, by its position in the tree's items or in its groups.
 pub type Node = item(Size) | group(Size)
