@@ -1,7 +1,7 @@
 // Head rules, which say which child leads each kind of group.
 
 import json { Json }
-import ./tree { Node, Tree }
+import ./tree { Group, Node, Tree }
 
 // A way to pick a child. first_of and last_of pick the first or the last child that has any of the
 // given kinds, so to prefer one kind to another, use a pick for each.
@@ -103,6 +103,20 @@ pub fn Rules.choose(self, kind: Str, children: [Text]) -> Size? {
 pub fn Rules.leading_child(self, tree: Tree, group: Size) -> Node? {
   require group < tree.groups.size
 
+  spec all = tree.children(group)
+
+  claim if result is some(child) { tree.is_child(group, child) }
+
+  // It's the child that choose picks by the group's kind and its children's.
+  claim every given: List<Text> {
+    if given.size == all.size and every k in 0..all.size { given[k] == tree.kind(all[k]) } {
+      match @choose(tree.groups[group].kind, given) {
+        some(k) => result == all[k]
+        none => result is none
+      }
+    }
+  }
+
   children = tree.children(group)
   kinds: List<Text> = children.map(child => copy tree.kind(child))
   children[try @choose(tree.groups[group].kind, kinds)]
@@ -111,8 +125,30 @@ pub fn Rules.leading_child(self, tree: Tree, group: Size) -> Node? {
 // Returns the position of each group's leader, which is the item that its leading children lead
 // down to.
 pub fn Rules.leaders(self, tree: Tree) -> List<Size> fails NoLeader {
+  claim if succeeds { are_leaders(tree.groups, result) }
+  claim if succeeds {
+    every at in 0..tree.groups.size {
+      @leading_child(tree, at) is some(child) and result[at] == leader_of(child, result)
+    }
+  }
+
+  claim if fails NoLeader { group, .. } {
+    group < tree.groups.size and @leading_child(tree, group) is none
+  }
+
   var leaders = List<Size>()
   for at, group in tree.groups {
+    invariant leaders.size == at
+    invariant every a in 0..at {
+      tree.groups[a].covers(leaders[a]) and is_free(tree.groups, leaders, leaders[a], a)
+    }
+
+    invariant every a in 0..at {
+      @leading_child(tree, a) is some(child)
+        and tree.is_child(a, child)
+        and leaders[a] == leader_of(child, leaders)
+    }
+
     child = @leading_child(tree, at) else fail NoLeader { group: at, kind: group.kind }
     leaders.push(leader_of(child, leaders))
   }
@@ -120,9 +156,25 @@ pub fn Rules.leaders(self, tree: Tree) -> List<Size> fails NoLeader {
   leaders
 }
 
-fn leader_of(node: Node, leaders: [Size]) -> Size {
+pub fn leader_of(node: Node, leaders: [Size]) -> Size {
+  require if node is :group(at) { at < leaders.size }
+
   match node {
     :item(at) => at
     :group(at) => leaders[at]
+  }
+}
+
+// Whether an item leads each of the first count groups that it's in, so that they give it no head.
+pub spec fn is_free(groups: [Group], leaders: [Size], item: Int, count: Int) -> Bool {
+  0 <= count <= groups.size and count <= leaders.size and every a in 0..count {
+    if groups[a].covers(item) { leaders[a] == item }
+  }
+}
+
+// Each group's leader is one of its items, and leads each smaller group that it's in.
+pub spec fn are_leaders(groups: [Group], leaders: [Size]) -> Bool {
+  leaders.size == groups.size and every at in 0..groups.size {
+    groups[at].covers(leaders[at]) and is_free(groups, leaders, leaders[at], at)
   }
 }

@@ -148,14 +148,52 @@ pub fn Tree.kind(self, node: Node) -> Str {
   }
 }
 
+pub spec fn Group.covers(self, item: Int) -> Bool { @start <= item < @end }
+
+// Whether the node is in this group, and in no other group that's inside it.
+pub spec fn Tree.is_child(self, group: Int, node: Node) -> Bool {
+  0 <= group < @groups.size and match node {
+    :item(at) => @groups[group].covers(at) and every a in 0..group { not @groups[a].covers(at) }
+    :group(at) => at < group
+      and @groups[group].start <= @groups[at].start
+      and every a in at + 1..group { @groups[at].end <= @groups[a].start }
+  }
+}
+
+pub spec fn Tree.start_of(self, node: Node) -> Int {
+  match node {
+    :item(at) => at
+    :group(at) => @groups.get(at)?.start else 0
+  }
+}
+
 // Returns what a group holds directly, from left to right.
 pub fn Tree.children(self, group: Size) -> List<Node> {
   require group < @groups.size
 
+  claim every child in result { @is_child(group, child) }
+  claim every node: Node {
+    if @is_child(group, node) { result.has(node) }
+  }
+
+  claim every k in 1..result.size { @start_of(result[k - 1]) < @start_of(result[k]) }
+
   var children = List<Node>(), end = @groups[group].end
   while end > @groups[group].start {
+    decreases end
+    invariant @groups[group].start <= end <= @groups[group].end
+    invariant every a in 0..group { @groups[a].end <= end or end <= @groups[a].start }
+    invariant every child in children { @is_child(group, child) and end <= @start_of(child) }
+    invariant every node: Node {
+      if @is_child(group, node) and end <= @start_of(node) { children.has(node) }
+    }
+
+    invariant every k in 1..children.size { @start_of(children[k - 1]) > @start_of(children[k]) }
+
     // The child that ends here is the last earlier group that does, or else an item.
     closed = @groups[..group].partition_point(earlier => earlier.end <= end)
+    prove every a in closed..group { @groups[a].end > end }
+    prove every a in 0..closed { @groups[a].end <= @groups[closed - 1].end <= end }
     if closed > 0 and @groups[closed - 1].end == end {
       children.push(:group(closed - 1))
       end = @groups[closed - 1].start
