@@ -8,7 +8,7 @@ import ./core/item
 import ./core/lifting
 import ./core/linking
 import ./core/links
-import ./core/rules
+import ./core/rules { leader_of }
 import ./core/tree
 
 pub type Item = item.Item
@@ -35,8 +35,23 @@ pub data TreeRecord is Json { spines: List<Spine> }
 // Turns groups into links. The rules pick the child that leads each group, and every other child's
 // leader is linked to that one's.
 pub fn to_links(tree: Tree, rules: Rules) -> (Links, TreeRecord) fails NoLeader {
+  claim never panics
+  claim succeeds == (rules.leaders(tree) succeeds)
+  claim if succeeds { result.0.items == tree.items }
+
+  // Every other child's leader is linked to the group's leader.
+  claim if succeeds and rules.leaders(tree) returns leaders {
+    every group in 0..tree.groups.size {
+      every child: Node {
+        if tree.is_child(group, child) and leader_of(child, leaders) != leaders[group] {
+          result.0.heads[leader_of(child, leaders)] == leaders[group]
+        }
+      }
+    }
+  }
+
   leaders = rules.leaders(tree)
-  (links, spines) = linking.link(tree, leaders) catch _ { panic("a child leads each group") }
+  (links, spines) = linking.link(tree, leaders) catch _ { never }
   (links, TreeRecord { spines })
 }
 

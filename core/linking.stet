@@ -1,8 +1,9 @@
 // Turns groups into links, given the leader of each group.
 
 import json { Json }
-import ./links { Links }
-import ./tree { Tree }
+import ./links { Links, has_one_root, is_ranked }
+import ./rules { are_leaders, is_free }
+import ./tree { Group, Tree }
 
 // What the links leave out about one item. kinds has the kinds of the groups that it leads, from
 // the innermost out. level says which of its head's groups it joins, as a position in the head's
@@ -16,9 +17,73 @@ WrongRecord is Shown {
   fn text(self) -> Text { "the record doesn't fit what it was given with" }
 }
 
+// The smallest group that holds an item but isn't led by it, or groups.size if there's none.
+pub spec fn group_joined(groups: [Group], leaders: [Size], item: Int) -> Int {
+  opaque
+
+  claim 0 <= result <= groups.size
+  claim if leaders.size == groups.size {
+    is_free(groups, leaders, item, result)
+      and (result == groups.size or (groups[result].covers(item) and leaders[result] != item))
+  }
+
+  for at, group in groups {
+    if group.covers(item) and leaders.get(at) != item { return at }
+  }
+
+  groups.size
+}
+
+// How many of the first count groups an item leads.
+pub spec fn led_by(leaders: [Size], item: Int, count: Int) -> Int {
+  opaque
+
+  claim result >= 0
+
+  if not 0 < count <= leaders.size { return 0 }
+  led_by(leaders, item, count - 1) + if leaders[count - 1] == item { 1 } else { 0 }
+}
+
+// An item's head is the leader of the group that it joins.
+pub spec fn are_heads(groups: [Group], leaders: [Size], heads: [Size?]) -> Bool {
+  leaders.size == groups.size and every item in 0..heads.size {
+    heads[item] == leaders.get(group_joined(groups, leaders, item))
+  }
+}
+
+pub spec fn level_of(groups: [Group], leaders: [Size], item: Int) -> Int {
+  joined = group_joined(groups, leaders, item)
+  if joined < leaders.size { led_by(leaders, leaders[joined], joined) } else { 0 }
+}
+
+// An item's spine has the kind of each group that it leads, and the level of the one that it joins.
+pub spec fn are_spines(groups: [Group], leaders: [Size], spines: [Spine]) -> Bool {
+  has_kinds(groups, leaders, spines, groups.size)
+    and every item in 0..spines.size { spines[item].level == level_of(groups, leaders, item) }
+}
+
+spec fn has_kinds(groups: [Group], leaders: [Size], spines: [Spine], count: Int) -> Bool {
+  0 <= count <= groups.size
+    and leaders.size == groups.size
+    and (every item in 0..spines.size { spines[item].kinds.size == led_by(leaders, item, count) })
+    and every at in 0..count {
+      leaders[at] < spines.size
+        and 0 <= led_by(leaders, leaders[at], at) < spines[leaders[at]].kinds.size
+        and spines[leaders[at]].kinds[led_by(leaders, leaders[at], at)] == groups[at].kind
+    }
+}
+
 // Links the leader of each child to the leader of its group. It fails unless each group's leader
 // is the leader of one of its children.
 pub fn link(tree: Tree, leaders: [Size]) -> (Links, List<Spine>) fails WrongRecord {
+  claim succeeds == are_leaders(tree.groups, leaders)
+  claim if succeeds {
+    result.0.items == tree.items and result.1.size == tree.items.size
+  }
+
+  claim if succeeds { are_heads(tree.groups, leaders, result.0.heads) }
+  claim if succeeds { are_spines(tree.groups, leaders, result.1) }
+
   if leaders.size != tree.groups.size { fail WrongRecord {} }
 
   var heads = List<Size?>.filled(tree.items.size, none)
@@ -27,16 +92,42 @@ pub fn link(tree: Tree, leaders: [Size]) -> (Links, List<Spine>) fails WrongReco
   // The items before reached that have no head yet, from left to right.
   var unlinked = List<Size>(), reached: Size = 0
   for at, group in tree.groups {
+    invariant heads.size == tree.items.size, spines.size == tree.items.size
+    invariant reached == if at == 0 { 0 } else { tree.groups[at - 1].end }
+    invariant every a in 0..at {
+      tree.groups[a].covers(leaders[a]) and is_free(tree.groups, leaders, leaders[a], a)
+    }
+
+    invariant has_kinds(tree.groups, leaders, spines, at)
+    invariant is_linked_below(tree.groups, leaders, heads, spines, at, heads.size)
+    invariant is_ascending(unlinked)
+    invariant every item in unlinked { item < reached and heads[item] is none }
+    invariant every item in 0..reached { heads[item] is not none or unlinked.has(item) }
+
     leader = leaders[at]
     if not group.start <= leader < group.end or heads[leader] is not none { fail WrongRecord {} }
 
     while reached < group.end {
+      invariant reached <= group.end, is_ascending(unlinked)
+      invariant every item in unlinked { item < reached and heads[item] is none }
+      invariant every item in 0..reached { heads[item] is not none or unlinked.has(item) }
+
       unlinked.push(reached)
       reached += 1
     }
 
+    spec var done_from: Int = group.end
     while unlinked.last() is some(child) and child >= group.start {
+      invariant heads.size == tree.items.size, spines.size == tree.items.size
+      invariant group.start <= done_from <= group.end
+      invariant has_kinds(tree.groups, leaders, spines, at)
+      invariant is_linked_below(tree.groups, leaders, heads, spines, at, done_from)
+      invariant is_ascending(unlinked)
+      invariant every item in unlinked { item < done_from and heads[item] is none }
+      invariant every item in 0..done_from { heads[item] is not none or unlinked.has(item) }
+
       _ = unlinked.pop()
+      spec done_from = child
       if child != leader {
         heads[child] = leader
         spines[child].level = spines[leader].kinds.size
@@ -47,6 +138,40 @@ pub fn link(tree: Tree, leaders: [Size]) -> (Links, List<Spine>) fails WrongReco
     spines[leader].kinds.push(group.kind)
   }
 
-  links = Links.new(tree.items, heads) catch _ { panic("linking a tree's groups gives a tree") }
+  prove are_leaders(tree.groups, leaders) and are_heads(tree.groups, leaders, heads)
+  spec ranks = List<Size>.filled_by(
+    heads.size,
+    item => Size(tree.groups.size - group_joined(tree.groups, leaders, item)),
+  )
+  prove is_ranked(heads, ranks)
+  prove heads[leaders.last() else 0] is none
+  prove has_one_root(heads)
+  links = Links.new(tree.items, heads) catch _ { never }
   (links, spines)
+}
+
+// The items that join one of the first count groups are linked, and so are those that join the next
+// group from this position on.
+spec fn is_linked_below(
+  groups: [Group],
+  leaders: [Size],
+  heads: [Size?],
+  spines: [Spine],
+  count: Int,
+  from: Int,
+) -> Bool {
+  spines.size == heads.size and every item in 0..heads.size {
+    joined = group_joined(groups, leaders, item)
+    if joined < count or (joined == count and item >= from) {
+      heads[item] == leaders.get(joined) and spines[item].level == level_of(groups, leaders, item)
+    } else {
+      heads[item] is none and spines[item].level == 0
+    }
+  }
+}
+
+spec fn is_ascending(items: [Size]) -> Bool {
+  every b in 0..items.size {
+    every a in 0..b { items[a] < items[b] }
+  }
 }

@@ -94,6 +94,7 @@ fn find_root(heads: [Size?]) -> Size fails LinksError {
 }
 
 fn find_depths(heads: [Size?]) -> List<Size> fails LinksError {
+  claim never panics
   claim if succeeds { are_depths(heads, result) }
   claim every ranks: List<Size> {
     if is_ranked(heads, ranks) { succeeds }
@@ -161,6 +162,7 @@ spec fn is_climbing(heads: [Size?], depths: [Size], visits: [Visit], path: [Size
       every a in 0..b { path[a] != path[b] }
     })
     and (every k in 1..path.size { heads[path[k - 1]] == path[k] })
+    and (every depth in depths { depth <= visits.count(visit => visit == :measured) })
     and every at in 0..heads.size {
       (visits[at] != :on_path or path.has(at))
         and if visits[at] == :measured and heads[at] is some(head) {

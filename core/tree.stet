@@ -142,6 +142,13 @@ pub fn Tree.root(self) -> Node {
 }
 
 pub fn Tree.kind(self, node: Node) -> Str {
+  require match node {
+    :item(at) => at < @items.size
+    :group(at) => at < @groups.size
+  }
+
+  claim never panics
+
   match node {
     :item(at) => @items[at].kind
     :group(at) => @groups[at].kind
