@@ -36,6 +36,7 @@ pub data TreeRecord is Json { spines: List<Spine> }
 // leader is linked to that one's.
 pub fn to_links(tree: Tree, rules: Rules) -> (Links, TreeRecord) fails NoLeader {
   claim never panics
+  claim terminates
   claim succeeds == (rules.leaders(tree) succeeds)
   claim if succeeds { result.0.items == tree.items }
 
@@ -57,6 +58,17 @@ pub fn to_links(tree: Tree, rules: Rules) -> (Links, TreeRecord) fails NoLeader 
 
 // Undoes to_links. It fails unless there's a tree that has these links and this record.
 pub fn restore_tree(links: Links, record: TreeRecord) -> Tree fails WrongRecord {
+  claim never panics
+  claim terminates
+  claim if succeeds { result.items == links.items }
+
+  // Whatever the record, the tree that's returned has these links.
+  claim if succeeds {
+    any leaders: List<Size> {
+      building.is_source(result.groups, leaders, links.heads, record.spines)
+    }
+  }
+
   building.build(links, record.spines).0
 }
 
