@@ -173,6 +173,19 @@ spec fn is_climbing(heads: [Size?], depths: [Size], visits: [Visit], path: [Size
     }
 }
 
+// Whether the item is the ancestor, or descends from it.
+pub spec fn Links.is_under(self, item: Int, ancestor: Int) -> Bool {
+  decreases @depths.get(item) else 0
+  claim if result {
+    0 <= item < @heads.size
+      and 0 <= ancestor < @heads.size
+      and (item == ancestor or @depths[ancestor] < @depths[item])
+  }
+
+  0 <= item < @heads.size
+    and (item == ancestor or (@heads[item] is some(head) and @is_under(head, ancestor)))
+}
+
 // Returns the dependents of each item, from left to right.
 pub fn Links.dependents(self) -> List<List<Size>> {
   var dependents = List.filled(@heads.size, List<Size>())
