@@ -94,7 +94,33 @@ pub fn restore_links(tree: Tree, record: LinksRecord) -> Links fails WrongRecord
 
 // Lifts each link that skips over an outsider, which is an item that doesn't descend from the
 // link's head. It goes to the nearest ancestor from which it skips none, and then no links cross.
-pub fn lift(links: Links) -> (Links, List<Lift>) { lifting.lift(links) }
+pub fn lift(links: Links) -> (Links, List<Lift>) {
+  claim never panics
+  claim terminates
+  claim result.0.items == links.items and result.0.root == links.root
+  claim lifting.are_lifted(links, result.0.heads)
+  claim lifting.are_changes(links.heads, result.0.heads, result.1)
+
+  // No link that skips over an outsider is left.
+  claim result.0.is_projective()
+
+  // A link is only lifted if it has to be, and only to an item above its head.
+  claim every change in result.1 {
+    not links.reaches(change.from, change.item) and links.is_under(change.from, change.to)
+  }
+
+  lifting.lift(links)
+}
 
 // Undoes lift. It fails unless lifting the result gives these links and these lifts.
-pub fn lower(links: Links, lifts: [Lift]) -> Links fails WrongRecord { lifting.lower(links, lifts) }
+pub fn lower(links: Links, lifts: [Lift]) -> Links fails WrongRecord {
+  claim never panics
+  claim terminates
+  claim if succeeds {
+    result.items == links.items and lifting.are_lifted(result, links.heads)
+  }
+
+  claim if succeeds { lifting.are_changes(result.heads, links.heads, lifts) }
+
+  lifting.lower(links, lifts)
+}

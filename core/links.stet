@@ -2,6 +2,8 @@
 
 import ./item { Item }
 
+part proofs/links
+
 // heads has each item's head, or none for the root. depths says how many links lead from each item
 // up to the root.
 pub type Links {
@@ -184,6 +186,20 @@ pub spec fn Links.is_under(self, item: Int, ancestor: Int) -> Bool {
 
   0 <= item < @heads.size
     and (item == ancestor or (@heads[item] is some(head) and @is_under(head, ancestor)))
+}
+
+// Whether the item descends from the ancestor, and so does each item between them.
+pub spec fn Links.reaches(self, ancestor: Int, item: Int) -> Bool {
+  item != ancestor
+    and @is_under(item, ancestor)
+    and every between in min(item, ancestor)..=max(item, ancestor) { @is_under(between, ancestor) }
+}
+
+// Whether no link skips over an outsider.
+pub spec fn Links.is_projective(self) -> Bool {
+  every item in 0..@heads.size {
+    if @heads[item] is some(head) { @reaches(head, item) }
+  }
 }
 
 // Returns the dependents of each item, from left to right.
