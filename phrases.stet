@@ -4,6 +4,7 @@ pub module
 
 import json { Json }
 import ./core/building
+import ./core/grouping
 import ./core/item
 import ./core/lifting
 import ./core/linking
@@ -80,14 +81,24 @@ pub data LinksRecord is Json { leaders: List<Size>, lifts: List<Lift> }
 // its descendants. group_kinds gives that group's kind by the item's, and where it doesn't, the
 // group has the item's kind.
 pub fn to_tree(links: Links, group_kinds: Map<Text, Text> = Map()) -> (Tree, LinksRecord) {
+  claim never panics
+  claim terminates
+  claim result.0.items == links.items
+  claim if lift(links) returns (changed, changes) {
+    grouping.are_families(changed, result.0.groups, result.1.leaders) and result.1.lifts == changes
+  }
+
   (lifted, lifts) = lifting.lift(links)
-  spines = building.flat_spines(lifted, group_kinds)
-  (built, leaders) = building.build(lifted, spines) catch _ { panic("lifted links don't cross") }
+  (built, leaders) = grouping.group(lifted, group_kinds)
   (built, LinksRecord { leaders, lifts })
 }
 
 // Undoes to_tree. It fails if the record's leaders don't fit the groups, or its lifts the links.
 pub fn restore_links(tree: Tree, record: LinksRecord) -> Links fails WrongRecord {
+  claim never panics
+  claim terminates
+  claim if succeeds { result.items == tree.items }
+
   (lifted, _) = linking.link(tree, record.leaders)
   lifting.lower(lifted, record.lifts)
 }

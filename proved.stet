@@ -1,5 +1,7 @@
 // The laws about two calls. This file is only here for its proofs, and users can't import it.
 
+import ./core/linking
+import ./core/links { heads_decide_the_rest }
 import ./phrases { Links, Rules, Tree }
 
 // Groups that are turned into links, and back with the record, are exactly what they were.
@@ -12,4 +14,20 @@ pub proof fn groups_come_back(tree: Tree, rules: Rules) {
 // Links that are lifted, and lowered with the record, are exactly what they were.
 pub proof fn lifts_are_undone(links: Links) {
   claim if phrases.lift(links) returns (lifted, lifts) { phrases.lower(lifted, lifts) == links }
+}
+
+// Links that are turned into groups, and back with the record, are exactly what they were.
+pub proof fn links_come_back(links: Links, group_kinds: Map<Text, Text>) {
+  claim if phrases.to_tree(links, group_kinds) returns (tree, record) {
+    phrases.restore_links(tree, record) == links
+  }
+
+  if phrases.to_tree(links, group_kinds) returns (tree, record)
+      and phrases.lift(links) returns (lifted, _) {
+    prove linking.are_heads(tree.groups, record.leaders, lifted.heads)
+    if linking.link(tree, record.leaders) returns (found, _) {
+      prove found.heads == lifted.heads
+      heads_decide_the_rest(found, lifted)
+    }
+  }
 }

@@ -180,17 +180,3 @@ fn completed_by(item: Size, heads: [Size?], edges: [List<Edges>], closed: [Size]
   next = try edges[leader].get(closed[leader])
   if next.last == item { leader } else { none }
 }
-
-// Returns spines in which each item that has dependents leads one group, which they all join.
-pub fn flat_spines(links: Links, group_kinds: Map<Text, Text>) -> List<Spine> {
-  var spines = List.filled(links.heads.size, Spine {})
-  for at in 0..links.heads.size {
-    head = links.heads[at] else continue
-    if spines[head].kinds.is_empty() {
-      kind = links.items[head].kind
-      spines[head].kinds.push(group_kinds.get(kind) else kind)
-    }
-  }
-
-  spines
-}
