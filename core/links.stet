@@ -64,6 +64,7 @@ pub spec fn is_ranked(heads: [Size?], ranks: [Size]) -> Bool {
 
 // Links each item to the item at the position that heads gives for it. The links may cross.
 pub fn Links.new(take items: List<Item>, take heads: List<Size?>) -> Links fails LinksError {
+  claim never panics
   claim if succeeds { result.items == old items and result.heads == old heads }
 
   // Every tree is accepted.

@@ -52,6 +52,7 @@ pub spec fn are_nested(groups: [Group]) -> Bool {
 // Makes a tree from groups that are listed in the order that they close. Of two groups with the
 // same items, the earlier is the inner one.
 pub fn Tree.new(take items: List<Item>, take groups: List<Group>) -> Tree fails TreeError {
+  claim never panics
   claim succeeds == is_tree((old items).size, old groups)
   claim if succeeds { result.items == old items and result.groups == old groups }
 

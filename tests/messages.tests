@@ -1,0 +1,28 @@
+import phrases { LinksError, NoLeader, TreeError, WrongRecord }
+
+fn tree_message(error: TreeError) -> Text { "{error}" }
+
+test tree_message {
+  :no_items        => "a tree needs at least one item"
+  :bad_range(2)    => "group 2 is empty, or goes past the last item"
+  :out_of_order(2) => "group 2 is listed after a group that closes later"
+  :overlap(1, 2)   => "groups 1 and 2 overlap, but neither holds the other"
+  :no_root         => "no group holds all of the items"
+}
+
+fn links_message(error: LinksError) -> Text { "{error}" }
+
+test links_message {
+  :wrong_count     => "the list of heads isn't as long as the list of items"
+  :no_root         => "there's no root, which is an item without a head"
+  :two_roots(1, 2) => "neither item 1 nor item 2 has a head"
+  :unknown_head(2) => "the head of item 2 isn't one of the items"
+  :cycle(2)        => "following heads from item 2 leads back to it"
+}
+
+test "a conversion says why it failed" {
+  no_leader = NoLeader { group: 2, kind: "VP" }
+  wrong_record = WrongRecord {}
+  expect "{no_leader}" == "no head rule picks a child of group 2, whose kind is VP"
+  expect "{wrong_record}" == "the record doesn't fit what it was given with"
+}
