@@ -24,9 +24,7 @@ pub proof fn links_come_back(links: Links, group_kinds: Map<Text, Text>) {
 
   if phrases.to_tree(links, group_kinds) returns (tree, record)
       and phrases.lift(links) returns (lifted, _) {
-    prove linking.are_heads(tree.groups, record.leaders, lifted.heads)
     if linking.link(tree, record.leaders) returns (found, _) {
-      prove found.heads == lifted.heads
       heads_decide_the_rest(found, lifted)
     }
   }

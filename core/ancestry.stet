@@ -27,9 +27,6 @@ pub fn families(links: Links) -> List<Family> {
   var sizes = List<Size>.filled(top_down.size, 1), offsets = List<Size>.filled(top_down.size, 0)
   spec var unmerged: [Int] = sizes.map(_ => 1)
   for step, at in reverse top_down {
-    invariant sizes.size == top_down.size,
-      offsets.size == top_down.size,
-      unmerged.size == top_down.size
     invariant unmerged.sum() == top_down.size, every size in unmerged { size >= 0 }
     invariant every k in 0..step { unmerged[top_down[k]] == sizes[top_down[k]] }
     invariant every size in sizes { 1 <= size <= top_down.size }
@@ -38,7 +35,6 @@ pub fn families(links: Links) -> List<Family> {
     head = links.heads[at] else continue
     prove any k in 0..step { top_down[k] == head }
     spec unmerged = unmerged.with_item_at(at, 0).with_item_at(head, sizes[head] + sizes[at])
-    prove unmerged[head] <= unmerged.sum()
     offsets[at] = sizes[head]
     sizes[head] += sizes[at]
   }
@@ -83,7 +79,6 @@ fn by_depth(links: Links) -> List<Size> {
   }
 
   var items = List<Size>.filled_by(links.heads.size, at => at)
-  prove every item in 0..items.size { items[item] == item and items.has(Size(item)) }
   items.sort_by_int(at => links.depths[at])
   items
 }

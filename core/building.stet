@@ -35,14 +35,6 @@ pub fn build(links: Links, spines: [Spine]) -> (Tree, List<Size>) fails WrongRec
     }
   }
 
-  prove every source: List<Group> {
-    every led: List<Size> {
-      if is_source(source, led, links.heads, spines) { levels_exist(links.heads, spines) }
-    }
-  } by {
-    source_has_levels(source, led, links.heads, spines)
-  }
-
   if spines.size != links.heads.size { fail WrongRecord {} }
   edges = find_edges(links.heads, spines)
   (groups, leaders) = close_groups(links.heads, spines, edges)
@@ -74,7 +66,6 @@ fn find_edges(heads: [Size?], spines: [Spine]) -> List<List<Edges>> fails WrongR
 
   for at in 0..spines.size {
     invariant are_edges(heads, spines, edges, at)
-    invariant levels_exist(heads[..at], spines)
 
     head = heads[at] else continue
     edit joined = edges[head].get(spines[at].level) else fail WrongRecord {}
@@ -110,7 +101,6 @@ fn close_groups(
   spec var unclosed: [Int] = edges.map(spine => spine.size)
 
   for at in 0..spines.size {
-    invariant closed.size == heads.size, starts.size == heads.size
     invariant are_unclosed(edges, closed, unclosed)
     invariant every source: List<Group> {
       every led: List<Size> {
@@ -126,7 +116,6 @@ fn close_groups(
     while completed_by(latest, heads, edges, closed) is some(leader) {
       decreases unclosed.sum()
       invariant are_unclosed(edges, closed, unclosed)
-      invariant closed.size == heads.size, starts.size == heads.size, latest < heads.size
       invariant every source: List<Group> {
         every led: List<Size> {
           if is_source(source, led, heads, spines) {

@@ -57,13 +57,6 @@ fn flat_spines(links: Links, group_kinds: Map<Text, Text>) -> List<Spine> {
 
   var spines = List.filled(links.heads.size, Spine {})
   for at in 0..links.heads.size {
-    invariant spines.size == links.heads.size
-    invariant every item in 0..spines.size {
-      spines[item].level == 0
-        and spines[item].kinds.size
-          == if any x in 0..at { links.heads[x] is some(head) and head == item } { 1 } else { 0 }
-    }
-
     head = links.heads[at] else continue
     if spines[head].kinds.is_empty() {
       kind = links.items[head].kind

@@ -55,7 +55,6 @@ pub fn lift(links: Links) -> (Links, List<Lift>) {
   claim are_changes(links.heads, result.0.heads, result.1)
 
   heads = lifted_heads(links)
-  prove every item in 0..heads.size { (heads[item] is none) == (item == links.root) }
   var lifts = List<Lift>()
   for item in 0..heads.size {
     invariant are_changes(links.heads[..item], heads[..item], lifts)
@@ -66,7 +65,6 @@ pub fn lift(links: Links) -> (Links, List<Lift>) {
   }
 
   prove heads[links.root] is none
-  prove has_one_root(heads) and is_ranked(heads, links.depths)
   lifted = Links.new(links.items, heads) catch _ { never }
   proof lifted_is_projective(links, lifted)
   (lifted, lifts)
@@ -87,7 +85,6 @@ pub fn lower(lifted: Links, lifts: [Lift]) -> Links fails WrongRecord {
 
   var heads = copy lifted.heads
   for done, change in lifts {
-    invariant heads.size == lifted.heads.size
     invariant every source: Links {
       if are_changes(source.heads, lifted.heads, lifts) {
         every item in 0..heads.size {
@@ -133,7 +130,6 @@ fn lifted_heads(links: Links) -> List<Size?> {
   var heads = List<Size?>()
   for at, right in on_right {
     invariant heads.size == at
-    invariant every item in 0..at { is_lifted(links, item, heads[item]) }
 
     left: Size? = mirrored[last - at].map(other => Size(last - other))
     proof nearest_is_beside(links, families, at, mirrored[last - at], right)
@@ -157,7 +153,7 @@ fn reached_from_right(families: [Family]) -> List<Size?> {
 
   var found = List<Size?>.filled(families.size, none), waiting = List<Size>()
   for at, family in families {
-    invariant found.size == families.size
+    // What has been found is right for the positions before this one.
     invariant every item in 0..families.size { is_first_reacher(families, item, found[item], at) }
     invariant is_waiting(families, found, waiting, at)
 
@@ -165,13 +161,10 @@ fn reached_from_right(families: [Family]) -> List<Size?> {
 
     // An item that's no longer waiting descends from the next one that is, so it needs no test.
     while waiting.last() is some(earlier) and family.includes(families[earlier]) {
-      invariant found.size == families.size, 0 <= passed <= at
       invariant every item in 0..families.size {
         is_first_reacher(families, item, found[item], if item >= passed { at + 1 } else { at })
       }
 
-      invariant every item in at..families.size { found[item] is none }
-      invariant every item in passed..at { found[item] is not none }
       invariant spans(families, at, passed)
       invariant is_waiting(families, found, waiting, passed)
 

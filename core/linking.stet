@@ -92,7 +92,6 @@ pub fn link(tree: Tree, leaders: [Size]) -> (Links, List<Spine>) fails WrongReco
   // The items before reached that have no head yet, from left to right.
   var unlinked = List<Size>(), reached: Size = 0
   for at, group in tree.groups {
-    invariant heads.size == tree.items.size, spines.size == tree.items.size
     invariant reached == if at == 0 { 0 } else { tree.groups[at - 1].end }
     invariant every a in 0..at {
       tree.groups[a].covers(leaders[a]) and is_free(tree.groups, leaders, leaders[a], a)
@@ -110,7 +109,6 @@ pub fn link(tree: Tree, leaders: [Size]) -> (Links, List<Spine>) fails WrongReco
     while reached < group.end {
       invariant reached <= group.end, is_ascending(unlinked)
       invariant every item in unlinked { item < reached and heads[item] is none }
-      invariant every item in 0..reached { heads[item] is not none or unlinked.has(item) }
 
       unlinked.push(reached)
       reached += 1
@@ -118,11 +116,8 @@ pub fn link(tree: Tree, leaders: [Size]) -> (Links, List<Spine>) fails WrongReco
 
     spec var done_from: Int = group.end
     while unlinked.last() is some(child) and child >= group.start {
-      invariant heads.size == tree.items.size, spines.size == tree.items.size
       invariant group.start <= done_from <= group.end
-      invariant has_kinds(tree.groups, leaders, spines, at)
       invariant is_linked_below(tree.groups, leaders, heads, spines, at, done_from)
-      invariant is_ascending(unlinked)
       invariant every item in unlinked { item < done_from and heads[item] is none }
       invariant every item in 0..done_from { heads[item] is not none or unlinked.has(item) }
 
@@ -138,14 +133,11 @@ pub fn link(tree: Tree, leaders: [Size]) -> (Links, List<Spine>) fails WrongReco
     spines[leader].kinds.push(group.kind)
   }
 
-  prove are_leaders(tree.groups, leaders) and are_heads(tree.groups, leaders, heads)
   spec ranks = List<Size>.filled_by(
     heads.size,
     item => Size(tree.groups.size - group_joined(tree.groups, leaders, item)),
   )
   prove is_ranked(heads, ranks)
-  prove heads[leaders.last() else 0] is none
-  prove has_one_root(heads)
   links = Links.new(tree.items, heads) catch _ { never }
   (links, spines)
 }

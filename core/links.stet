@@ -106,7 +106,6 @@ fn find_depths(heads: [Size?]) -> List<Size> fails LinksError {
   var depths = List<Size>.filled(heads.size, 0), visits = List.filled(heads.size, Visit.not_yet)
   var path = List<Size>()
   for first in 0..heads.size {
-    invariant path.is_empty(), visits.size == heads.size, depths.size == heads.size
     invariant every x in 0..first { visits[x] == :measured }
     invariant is_climbing(heads, depths, visits, path)
 
@@ -114,7 +113,6 @@ fn find_depths(heads: [Size?]) -> List<Size> fails LinksError {
     var next: Size? = first
     while next is some(at) and visits[at] != :measured {
       decreases visits.count(visit => visit == :not_yet)
-      invariant visits.size == heads.size
       invariant if next is some(x) { x < heads.size }
       invariant every x in 0..first { visits[x] == :measured }
       invariant is_climbing(heads, depths, visits, path)
@@ -138,7 +136,6 @@ fn find_depths(heads: [Size?]) -> List<Size> fails LinksError {
     }
 
     while path.pop() is some(at) {
-      invariant visits.size == heads.size, depths.size == heads.size
       invariant every x in 0..first { visits[x] == :measured }
       invariant visits[first] == :measured or (path.size > 0 and path[0] == first)
       invariant is_climbing(heads, depths, visits, path)

@@ -138,17 +138,6 @@ pub fn Rules.leaders(self, tree: Tree) -> List<Size> fails NoLeader {
 
   var leaders = List<Size>()
   for at, group in tree.groups {
-    invariant leaders.size == at
-    invariant every a in 0..at {
-      tree.groups[a].covers(leaders[a]) and is_free(tree.groups, leaders, leaders[a], a)
-    }
-
-    invariant every a in 0..at {
-      @leading_child(tree, a) is some(child)
-        and tree.is_child(a, child)
-        and leaders[a] == leader_of(child, leaders)
-    }
-
     child = @leading_child(tree, at) else fail NoLeader { group: at, kind: group.kind }
     leaders.push(leader_of(child, leaders))
   }

@@ -74,18 +74,11 @@ fn check_nesting(size: Size, groups: [Group]) fails TreeError {
   // The groups so far that no other one holds, from left to right.
   var outermost = List<Size>()
   for at, group in groups {
-    invariant every a in 0..at { groups[a].start < groups[a].end <= size }
-    invariant are_nested(groups[..at])
-    invariant every a in 0..at { groups[a].end <= groups[at - 1].end }
-    invariant every a in outermost { a < at }
     invariant hides_the_rest(groups, outermost, at, none)
 
     if not group.start < group.end <= size { fail :bad_range(at) }
     if at > 0 and group.end < groups[at - 1].end { fail :out_of_order(at) }
     while outermost.last() is some(earlier) and groups[earlier].end > group.start {
-      invariant every a in outermost { a < at }
-      invariant hides_the_rest(groups, outermost, at, group.start)
-
       if groups[earlier].start < group.start {
         fail if groups[earlier].end == group.end {
           :out_of_order(at)
@@ -189,7 +182,6 @@ pub fn Tree.children(self, group: Size) -> List<Node> {
   var children = List<Node>(), end = @groups[group].end
   while end > @groups[group].start {
     decreases end
-    invariant @groups[group].start <= end <= @groups[group].end
     invariant every a in 0..group { @groups[a].end <= end or end <= @groups[a].start }
     invariant every child in children { @is_child(group, child) and end <= @start_of(child) }
     invariant every node: Node {
@@ -200,8 +192,6 @@ pub fn Tree.children(self, group: Size) -> List<Node> {
 
     // The child that ends here is the last earlier group that does, or else an item.
     closed = @groups[..group].partition_point(earlier => earlier.end <= end)
-    prove every a in closed..group { @groups[a].end > end }
-    prove every a in 0..closed { @groups[a].end <= @groups[closed - 1].end <= end }
     if closed > 0 and @groups[closed - 1].end == end {
       children.push(:group(closed - 1))
       end = @groups[closed - 1].start

@@ -66,6 +66,5 @@ proof fn numbers_tell_descent(links: Links, found: [Family], item: Int, ancestor
   claim found[ancestor].includes(found[item]) == links.is_under(item, ancestor)
 
   descendants_are_inside(links, found, item, ancestor)
-  descendants_are_inside(links, found, ancestor, item)
   others_are_apart(links, found, item, ancestor)
 }

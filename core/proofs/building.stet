@@ -129,10 +129,6 @@ proof fn spines_are_unique(source: [Group], led: [Size], a: [Spine], b: [Spine])
   }
 }
 
-proof fn source_has_levels(source: [Group], led: [Size], heads: [Size?], spines: [Spine]) {
-  claim if is_source(source, led, heads, spines) { levels_exist(heads, spines) }
-}
-
 // A group's members are its items that no earlier group has given a head.
 proof fn members_are_children(
   source: [Group],
@@ -146,11 +142,6 @@ proof fn members_are_children(
 
   claim is_member(heads, spines, item, led[group], led_by(led, led[group], group))
     == (source[group].covers(item) and group_joined(source, led, item) >= group)
-
-  joined = group_joined(source, led, item)
-  if joined < source.size {
-    counts_grow(led, led[group], min(joined, group), max(joined, group))
-  }
 }
 
 // The leader of the largest of the first count groups that holds an item, or else the item itself.
@@ -207,16 +198,10 @@ proof fn edges_are_outermost(
     == part_leader(source, led, source[group].end - 1, group)
 
   found = edges[led[group]][led_by(led, led[group], group)]
-  first = part_leader(source, led, source[group].start, group)
-  last = part_leader(source, led, source[group].end - 1, group)
   part_leader_is_free(heads.size, source, led, source[group].start, group)
   part_leader_is_free(heads.size, source, led, source[group].end - 1, group)
   members_are_children(source, led, heads, spines, group, found.first)
   members_are_children(source, led, heads, spines, group, found.last)
-  members_are_children(source, led, heads, spines, group, first)
-  members_are_children(source, led, heads, spines, group, last)
-  prove source[group].covers(first) and source[group].covers(last)
-  prove found.first <= first and last <= found.last
 }
 
 proof fn starts_with_first_child(
@@ -264,7 +249,6 @@ proof fn closes_when_due(
   if count < source.size and source[count].end == at + 1 {
     edges_are_outermost(source, led, heads, spines, edges, count)
     part_leader_is_free(heads.size, source, led, at, count)
-    prove part_leader(source, led, at, count) == latest
     counts_grow(led, latest, count, led.size)
   }
 }
@@ -291,15 +275,10 @@ proof fn closes_only_when_due(
 
   claim count < source.size and source[count].end == at + 1 and led[count] == leader
 
+  // The leader's next group ends with the latest part, and no other group can close before it.
   group = group_at(led, leader, closed[leader], led.size)
   counts_grow(led, leader, min(group, count), max(group, count))
-  prove count <= group < source.size
   edges_are_outermost(source, led, heads, spines, edges, group)
   part_leader_is_free(heads.size, source, led, source[group].end - 1, group)
   counts_grow(led, latest, count, group)
-  counts_grow(led, latest, group, led.size)
-  prove every a in count..group { led[a] != latest }
-  prove group_joined(source, led, latest) >= group
-  prove source[group].covers(latest)
-  prove source[count].end == at + 1
 }

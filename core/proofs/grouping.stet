@@ -58,7 +58,10 @@ proof fn family_is_unbroken(links: Links, leader: Size, item: Int) {
   claim links.is_under(item, leader)
     == (first_under(links, leader) <= item < end_under(links, leader))
 
+  // An item before the leader is between it and its first descendant.
   nothing_is_skipped(links, leader, first_under(links, leader), item)
+
+  // One after the leader is between it and its last descendant.
   nothing_is_skipped(links, leader, end_under(links, leader) - 1, item)
 }
 
@@ -168,18 +171,14 @@ proof fn families_nest(links: Links, source: [Group], led: [Size]) {
     }
   } by {
     earlier_is_lower(links, source, led, a, b, source[a].end - 1)
-    earlier_is_lower(links, source, led, a, b, led[b])
   }
 
   last = links.heads.size - 1
+
+  // The root's group holds both the first item and the last.
   is_under_root(links, 0)
   is_under_root(links, last)
   something_depends(links, 0, links.root)
-  something_depends(links, last, links.root)
-  if last > 0 {
-    prove is_listed(led, links.root)
-    prove any at in 0..source.size { source[at].covers(0) and source[at].covers(last) }
-  }
 }
 
 proof fn joins_its_head(links: Links, source: [Group], led: [Size], item: Int) {
@@ -217,8 +216,6 @@ proof fn families_are_a_source(links: Links, spines: [Spine], source: [Group], l
     family_is_unbroken(links, led[at], item)
   }
 
-  prove is_written_down(links, source, led)
-
   families_nest(links, source, led)
   prove every item in 0..links.heads.size {
     links.heads[item] == led.get(group_joined(source, led, item))
@@ -229,10 +226,4 @@ proof fn families_are_a_source(links: Links, spines: [Spine], source: [Group], l
   prove every at in 0..led.size { led_by(led, led[at], at) == 0 } by {
     leads_one_at_most(led, led[at], at)
   }
-
-  prove every item in 0..spines.size { spines[item].kinds.size == led_by(led, item, led.size) } by {
-    leads_one_at_most(led, item, led.size)
-  }
-
-  prove are_heads(source, led, links.heads) and are_spines(source, led, spines)
 }

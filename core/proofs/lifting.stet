@@ -81,8 +81,6 @@ proof fn spanning_is_reaching(links: Links, families: [Family], item: Int, other
   claim if other < item {
     links.reaches(other, item) == spans(families.reversed(), last - other, last - item)
   }
-
-  prove every at in 0..families.size { families.reversed()[last - at] == families[at] }
 }
 
 // The nearest ancestor that reaches an item is the first one on its left or on its right.
@@ -132,22 +130,6 @@ proof fn nearest_is_beside(
   prove every other in 0..families.size { links.is_under(other, links.root) } by {
     is_under_root(links, other)
   }
-
-  prove item == links.root or links.reaches(links.root, item)
-  if mirrored is some(far) and right is some(near) {
-    ancestors_are_in_line(links, item, last - far, near)
-    prove every other in 0..families.size {
-      (if links.is_under(near, last - far) and links.is_under(last - far, other) {
-        links.is_under(near, other)
-      })
-        and if links.is_under(last - far, near) and links.is_under(near, other) {
-          links.is_under(last - far, other)
-        }
-    } by {
-      descent_is_transitive(links, near, last - far, other)
-      descent_is_transitive(links, last - far, near, other)
-    }
-  }
 }
 
 // An item stays under each ancestor that reaches it.
@@ -177,7 +159,6 @@ proof fn lifted_is_projective(links: Links, lifted: Links) {
     if lifted.heads[item] is some(head) { lifted.reaches(head, item) }
   } by {
     head = lifted.heads[item] else 0
-    prove if item != links.root { links.reaches(head, item) }
     prove every between in min(item, head)..=max(item, head) {
       if item != links.root { lifted.is_under(between, head) }
     } by {

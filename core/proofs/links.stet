@@ -43,8 +43,6 @@ pub proof fn heads_decide_the_rest(a: Links, b: Links) {
     prove every item in 0..a.heads.size { a.depths[item] == b.depths[item] } by {
       depths_agree(a, b, item)
     }
-
-    prove a.depths == b.depths
   }
 }
 
