@@ -11,6 +11,7 @@ pub data Family { first: Size, size: Size }
 // Whether the other family's item is this family's item, or descends from it.
 pub fn Family.includes(self, other: Family) -> Bool { @first <= other.first < @first + @size }
 
+// Returns the family of each item.
 pub fn families(links: Links) -> List<Family> {
   claim never panics
   claim terminates
@@ -25,6 +26,9 @@ pub fn families(links: Links) -> List<Family> {
 
   // An item's offset is how far its number is from its head's.
   var sizes = List<Size>.filled(top_down.size, 1), offsets = List<Size>.filled(top_down.size, 0)
+
+  // The sizes that haven't been added to a head's yet. They add up to the number of items, so no
+  // size overflows.
   spec var unmerged: [Int] = sizes.map(_ => 1)
   for step, at in reverse top_down {
     invariant unmerged.sum() == top_down.size, every size in unmerged { size >= 0 }

@@ -7,7 +7,7 @@ import ./tree { Group, Tree, is_tree }
 
 part proofs/building
 
-// The leaders of a group's first and last children.
+// The leaders of a group's first and last children. A child is also called a part.
 data Edges { first: Size, last: Size }
 
 // Whether these groups and leaders make a tree that has these heads and spines.

@@ -8,8 +8,7 @@ import json { Json }
 import ./ancestry { Family }
 import ./linking { WrongRecord }
 import ./links {
-  Links, ancestors_are_in_line, descent_is_transitive, has_one_root, heads_decide_the_rest,
-  is_ranked, is_under_root,
+  Links, descent_is_transitive, has_one_root, heads_decide_the_rest, is_ranked, is_under_root,
 }
 
 part proofs/lifting

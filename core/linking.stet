@@ -1,9 +1,11 @@
 // Turns groups into links, given the leader of each group.
 
 import json { Json }
-import ./links { Links, has_one_root, is_ranked }
+import ./links { Links, is_ranked }
 import ./rules { are_leaders, is_free }
 import ./tree { Group, Tree }
+
+part proofs/linking
 
 // What the links leave out about one item. kinds has the kinds of the groups that it leads, from
 // the innermost out. level says which of its head's groups it joins, as a position in the head's
@@ -140,30 +142,4 @@ pub fn link(tree: Tree, leaders: [Size]) -> (Links, List<Spine>) fails WrongReco
   prove is_ranked(heads, ranks)
   links = Links.new(tree.items, heads) catch _ { never }
   (links, spines)
-}
-
-// The items that join one of the first count groups are linked, and so are those that join the next
-// group from this position on.
-spec fn is_linked_below(
-  groups: [Group],
-  leaders: [Size],
-  heads: [Size?],
-  spines: [Spine],
-  count: Int,
-  from: Int,
-) -> Bool {
-  spines.size == heads.size and every item in 0..heads.size {
-    joined = group_joined(groups, leaders, item)
-    if joined < count or (joined == count and item >= from) {
-      heads[item] == leaders.get(joined) and spines[item].level == level_of(groups, leaders, item)
-    } else {
-      heads[item] is none and spines[item].level == 0
-    }
-  }
-}
-
-spec fn is_ascending(items: [Size]) -> Bool {
-  every b in 0..items.size {
-    every a in 0..b { items[a] < items[b] }
-  }
 }

@@ -153,26 +153,6 @@ fn find_depths(heads: [Size?]) -> List<Size> fails LinksError {
 
 type Visit = not_yet | on_path | measured
 
-// The measured items have their depths, and the path follows heads upward.
-spec fn is_climbing(heads: [Size?], depths: [Size], visits: [Visit], path: [Size]) -> Bool {
-  depths.size == heads.size
-    and visits.size == heads.size
-    and (every at in path { at < heads.size and visits[at] == :on_path })
-    and (every b in 0..path.size {
-      every a in 0..b { path[a] != path[b] }
-    })
-    and (every k in 1..path.size { heads[path[k - 1]] == path[k] })
-    and (every depth in depths { depth <= visits.count(visit => visit == :measured) })
-    and every at in 0..heads.size {
-      (visits[at] != :on_path or path.has(at))
-        and if visits[at] == :measured and heads[at] is some(head) {
-          head < heads.size and visits[head] == :measured and depths[at] == depths[head] + 1
-        } else {
-          depths[at] == 0
-        }
-    }
-}
-
 // Whether the item is the ancestor, or descends from it.
 pub spec fn Links.is_under(self, item: Int, ancestor: Int) -> Bool {
   decreases @depths.get(item) else 0

@@ -1,6 +1,26 @@
-// Facts about descent, which the proofs of other modules use.
+// What find_depths knows as it climbs, and facts about descent that other modules' proofs use.
 
 part of links
+
+// The measured items have their depths, and the path follows heads upward.
+spec fn is_climbing(heads: [Size?], depths: [Size], visits: [Visit], path: [Size]) -> Bool {
+  depths.size == heads.size
+    and visits.size == heads.size
+    and (every at in path { at < heads.size and visits[at] == :on_path })
+    and (every b in 0..path.size {
+      every a in 0..b { path[a] != path[b] }
+    })
+    and (every k in 1..path.size { heads[path[k - 1]] == path[k] })
+    and (every depth in depths { depth <= visits.count(visit => visit == :measured) })
+    and every at in 0..heads.size {
+      (visits[at] != :on_path or path.has(at))
+        and if visits[at] == :measured and heads[at] is some(head) {
+          head < heads.size and visits[head] == :measured and depths[at] == depths[head] + 1
+        } else {
+          depths[at] == 0
+        }
+    }
+}
 
 pub proof fn descent_is_transitive(links: Links, low: Int, middle: Int, high: Int) {
   decreases links.depths.get(low) else 0
