@@ -18,4 +18,9 @@
 7. Links turned into groups, and back with the record, are exactly the links that I had.
 
 ## Other rules
-- An outsider to a link is an item between its two ends that doesn't descend from its head.
+- An empty sequence has no root, so it's refused, and so is a forest. One item with no group is a tree.
+- A link that passes over the root counts as crossing, since the root is an outsider to it.
+- `Tree.new` refuses groups that are out of order and doesn't sort them, since only their order says
+  which of two groups with the same items is the inner one.
+- Kinds are compared exactly, so `NP` isn't `np` or `NP-SBJ`.
+- A record's lifts are in the order of their items, and are refused in any other.

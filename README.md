@@ -1,3 +1,97 @@
 # phrases
+Converts between two ways of analyzing a sequence, such as a sentence or a melody: nested groups (a
+`Tree`), and direct links from each item to its head (`Links`). Each conversion also returns a
+record of what the other form can't hold, and with that record the original comes back exactly.
 
-Converts between nested groups over a sequence and trees of direct links between its items.
+Add it to a Stet program with `stet add DIR local/phrases`, where DIR is this folder.
+
+```stet
+import local/phrases { Item, Links, Rules, Tree }
+
+fn main() {
+  // From groups to links. The rules say which child leads each kind of group.
+  subject = Tree.group("NP", [Tree.item("D", "the"), Tree.item("N", "dog")])
+  tree = Tree.group("S", [subject, Tree.item("V", "barked")])
+
+  var rules = Rules {}
+  rules.by_kind["S"] = [:first_of(["VP", "V"])]
+  rules.by_kind["NP"] = [:last_of(["N"]), :last]
+
+  (links, tree_record) = phrases.to_links(tree, rules)
+  Console.print("{links.heads == [1, 2, none]}")                        // true
+  Console.print("{phrases.restore_tree(links, tree_record) == tree}")  // true
+
+  // From links to groups. "that bites" depends on "dog", but "barked" is in the way.
+  words = [("D", "a"), ("N", "dog"), ("V", "barked"), ("R", "that"), ("V", "bites")]
+  crossed = Links.new(words.map(((kind, text)) => Item { kind, text }), [1, 2, none, 4, 1])
+
+  (grouped, links_record) = phrases.to_tree(crossed, Map.of_pairs([("N", "NP"), ("V", "S")]))
+  Console.print("{grouped}")  // (S (NP (D a) (N dog)) (V barked) (S (R that) (V bites)))
+  Console.print("{phrases.restore_links(grouped, links_record) == crossed}")  // true
+}
+```
+
+demo/main.stet is another program that uses it.
+
+## The calls
+| Call | What it does |
+|-|-|
+| `to_links(tree, rules)` | Links every other child's leader to the leader of its group. It fails with `NoLeader` if the rules pick no child of some group. |
+| `restore_tree(links, record)` | Undoes `to_links`. |
+| `to_tree(links, group_kinds)` | Lifts, and then gives each item that has dependents a group of itself and its descendants. The optional Map names a group by its leader's kind. A group that it doesn't name has that kind itself. |
+| `restore_links(tree, record)` | Undoes `to_tree`. |
+| `lift(links)` | Only lifts, and returns links that don't cross and the list of changes. |
+| `lower(links, lifts)` | Undoes `lift`. |
+
+**Items** have a kind and a text, and are known by their positions, which count from 0 and never
+change. So keep anything else about them, such as the label of each one's link, in a list of your
+own.
+
+**A Tree** is made by `Tree.item` and `Tree.group`, or all at once by `Tree.new(items, groups)`.
+There each `Group { kind, start, end }` covers `start..end`, and the groups are listed in the order
+that their brackets would close. Read one by `items` and `groups`, or walk it by `root()`,
+`children(group)` and `kind(node)`. It prints in brackets, which are for people and can't be read
+back.
+
+**Links** are made by `Links.new(items, heads)`, where the root's head is `none`. They may cross.
+Read them by `items`, `heads`, `root`, `depths` and `dependents()`.
+
+**Rules** have a list of picks for each kind of group: `:first`, `:last`, `:first_of(kinds)` and
+`:last_of(kinds)`. They're tried in order, and then those in `fallback`, until one finds a child. An
+only child always leads. `rules.leaders(tree)` gives the item that leads each group.
+
+**Lifting.** A link skips over an outsider if some item between its ends doesn't descend from its
+head. Such a link is moved up to the nearest ancestor from which it skips none.
+
+**Records** are plain data, which can be saved as JSON, as can rules, items and groups. The three
+calls that undo fail with `WrongRecord` if the record doesn't fit. But a record has no checksum, so
+one from another sequence is accepted if it happens to fit. You may change the items' texts and
+kinds in between.
+
+Nothing recurses, so no tree is too deep, and a conversion takes O(n log n) time in its items and
+groups. All four conversions of a million items take about a second together.
+
+## What's proved
+For all inputs, as long as memory doesn't run out and std's sort does what it says:
+- Every `Tree` has groups that are unbroken runs of items, and that are nested or apart. In every
+  `Links`, each item but the root has one head, and following heads leads to the root. `Links.new`
+  accepts all such links, and `Tree.new` all such groups that are in closing order and end with one
+  that holds every item. Both keep what they were given.
+- All six calls keep the items as they were, in order. They always end, and never panic.
+- The child that the rules pick leads its group, and every other child's leader is linked to that
+  one's. `to_links` only fails if the rules pick none.
+- A link is only lifted if it skips over an outsider, and goes to the nearest ancestor from which it
+  skips none. No link that skips one is left.
+- `to_tree` makes one group for each item that has dependents after lifting, and it holds just that
+  item and its descendants.
+- Converting either way, or lifting, and then going back with the record gives exactly the original
+  (proved.stet).
+
+Checked on every call: what `restore_tree` returns has the given links and record, and lifting what
+`lower` returns gives what it was given. That's how they refuse a wrong record.
+
+## What's only tested
+`Tree.group`, `Tree.root`, `dependents`, the kinds that `to_tree` gives its groups, printing, JSON,
+and which error a bad input gets. The conversions are also compared with slow, plain models, on
+every tree of up to 8 items and groups, every tree of links on up to 6 items, and larger generated
+ones. test/scale.stet runs them on 200,000 items. The cost in time isn't proved.
