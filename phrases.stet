@@ -96,13 +96,14 @@ pub fn to_tree(links: Links, group_kinds: Map<Text, Text> = Map()) -> (Tree, Lin
   (built, LinksRecord { leaders, lifts })
 }
 
-// Undoes to_tree. It fails if the record's leaders don't fit the groups, or its lifts the links.
+// Undoes to_tree. It fails unless to_tree gives this record and these groups for the result, apart
+// from the groups' kinds.
 pub fn restore_links(tree: Tree, record: LinksRecord) -> Links fails WrongRecord {
   claim never panics
   claim terminates
   claim if succeeds { result.items == tree.items }
 
-  (lifted, _) = linking.link(tree, record.leaders)
+  lifted = grouping.ungroup(tree, record.leaders)
   lifting.lower(lifted, record.lifts)
 }
 

@@ -1,7 +1,5 @@
 // The laws about two calls. This file is only here for its proofs, and users can't import it.
 
-import ./core/linking
-import ./core/links { heads_decide_the_rest }
 import ./phrases { Links, Rules, Tree }
 
 // Groups that are turned into links, and back with the record, are exactly what they were.
@@ -20,12 +18,5 @@ pub proof fn lifts_are_undone(links: Links) {
 pub proof fn links_come_back(links: Links, group_kinds: Map<Text, Text>) {
   claim if phrases.to_tree(links, group_kinds) returns (tree, record) {
     phrases.restore_links(tree, record) == links
-  }
-
-  if phrases.to_tree(links, group_kinds) returns (tree, record)
-      and phrases.lift(links) returns (lifted, _) {
-    if linking.link(tree, record.leaders) returns (found, _) {
-      heads_decide_the_rest(found, lifted)
-    }
   }
 }

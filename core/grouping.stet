@@ -1,8 +1,10 @@
 // Makes groups for links that never had any. Each item that has dependents leads one flat group.
 
 import ./building { is_source }
-import ./linking { Spine, are_heads, are_spines, group_joined, led_by }
-import ./links { Links, ancestors_are_in_line, descent_is_transitive, is_under_root }
+import ./linking { Spine, WrongRecord, are_heads, are_spines, group_joined, led_by }
+import ./links {
+  Links, ancestors_are_in_line, descent_is_transitive, heads_decide_the_rest, is_under_root,
+}
 import ./rules { are_leaders }
 import ./tree { Group, Tree, is_tree }
 
@@ -36,6 +38,17 @@ spec fn are_distinct(items: [Size]) -> Bool {
   }
 }
 
+// Whether the groups and their leaders make a tree that has these links, in which an item leads one
+// group if it has dependents, and otherwise none.
+pub spec fn is_grouping(links: Links, groups: [Group], leaders: [Size]) -> Bool {
+  is_tree(links.heads.size, groups)
+    and are_leaders(groups, leaders)
+    and are_heads(groups, leaders, links.heads)
+    and every item in 0..links.heads.size {
+      led_by(leaders, item, leaders.size) == if has_dependents(links, item) { 1 } else { 0 }
+    }
+}
+
 // Returns the groups, and the leader of each.
 pub fn group(links: Links, group_kinds: Map<Text, Text>) -> (Tree, List<Size>) {
   proved require links.is_projective()
@@ -43,13 +56,58 @@ pub fn group(links: Links, group_kinds: Map<Text, Text>) -> (Tree, List<Size>) {
   claim never panics
   claim terminates
   claim result.0.items == links.items and are_families(links, result.0.groups, result.1)
-  claim are_leaders(result.0.groups, result.1) and are_heads(result.0.groups, result.1, links.heads)
+  claim is_grouping(links, result.0.groups, result.1)
 
   spines = flat_spines(links, group_kinds)
   spec led = closing_order(links, links.heads.size)
   spec source = families_of(links, spines, led)
   proof families_are_a_source(links, spines, source, led)
   building.build(links, spines) catch _ { never }
+}
+
+// Undoes group. It fails unless grouping the result gives these ranges and leaders.
+pub fn ungroup(tree: Tree, leaders: [Size]) -> Links fails WrongRecord {
+  claim never panics
+  claim terminates
+  claim if succeeds {
+    result.items == tree.items and is_grouping(result, tree.groups, leaders)
+  }
+
+  claim every source: Links {
+    if source.items == tree.items and is_grouping(source, tree.groups, leaders) {
+      succeeds and result == source
+    }
+  }
+
+  (links, spines) = linking.link(tree, leaders)
+  prove every source: Links {
+    if source.items == links.items and source.heads == links.heads { identical(source, links) }
+  } by {
+    heads_decide_the_rest(source, links)
+  }
+
+  // Any tree can be linked, but group only gives an item one group, and only if it has dependents.
+  due = groups_due(links)
+  for item, spine in spines {
+    if spine.kinds.size != due[item] { fail WrongRecord {} }
+  }
+
+  links
+}
+
+// Returns how many groups each item should lead.
+fn groups_due(links: Links) -> List<Size> {
+  claim result.size == links.heads.size
+  claim every item, count in result {
+    count == if has_dependents(links, item) { 1 } else { 0 }
+  }
+
+  var due = List<Size>.filled(links.heads.size, 0)
+  for at in 0..links.heads.size {
+    if links.heads[at] is some(head) { due[head] = 1 }
+  }
+
+  due
 }
 
 fn flat_spines(links: Links, group_kinds: Map<Text, Text>) -> List<Spine> {

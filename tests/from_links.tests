@@ -1,5 +1,6 @@
-import phrases { Item, Lift, Links, LinksRecord, WrongRecord }
+import phrases { Item, Lift, Links, LinksRecord, Tree, WrongRecord }
 import ./linked { all_trees, grown, is_under, links_of, slowly_lifted }
+import ./nested { all_shapes, sample }
 
 // "A dog barked that bites", where "that bites" belongs to "dog".
 fn sentence() -> Links {
@@ -57,4 +58,60 @@ test "a record that doesn't fit the groups is refused" {
   }
 
   expect phrases.restore_links(tree, wrong) fails WrongRecord {}
+}
+
+test "leaders that would have been grouped another way are refused" {
+  (tree, record) = phrases.to_tree(links_of([1, 2, none]))
+  expect record.leaders == [1, 2]
+
+  // These leaders give the heads [1, none, 1], which have only one group.
+  expect phrases.restore_links(tree, LinksRecord { ..record, leaders: [1, 1] }) fails WrongRecord {}
+}
+
+test "a group of one item is refused, since an item with no dependents is given none" {
+  tree = Tree.group("S", [Tree.group("NP", [Tree.item("N", "dogs")]), Tree.item("V", "bark")])
+  record = LinksRecord { leaders: [0, 1], lifts: [] }
+  expect phrases.restore_links(tree, record) fails WrongRecord {}
+}
+
+fn ranges(tree: Tree) -> List<(Size, Size)> { tree.groups.map(group => (group.start, group.end)) }
+
+// The lifts that would turn one list of heads into another, as far as lifts can.
+fn changes(before: [Size?], after: [Size?]) -> List<Lift> {
+  var lifts = List<Lift>()
+  for item in 0..before.size {
+    if before[item] is some(from) and after[item] is some(to) and from != to {
+      lifts.push(Lift { item, from, to })
+    }
+  }
+
+  lifts
+}
+
+// Each small tree is given each choice of leaders, and the lifts that lead to it from any links.
+test "a record is accepted just when to_tree gives it with these groups" {
+  size = each(1..5)
+  originals = all_trees(size)
+  converted = originals.map(heads => phrases.to_tree(links_of(heads)))
+  var accepted = Set<List<Size?>>()
+  for nodes in size..=2 * size {
+    for shape in all_shapes(nodes) {
+      given = sample(shape)
+      if given.heads.size != size { continue }
+      leaders = given.rules.leaders(given.tree)
+      for heads in originals {
+        record = LinksRecord { leaders, lifts: changes(heads, given.heads) }
+        source =
+          converted.find_where(pair => pair.1 == record and ranges(pair.0) == ranges(given.tree))
+        if source is some(at) {
+          expect phrases.restore_links(given.tree, record).heads == originals[at]
+          accepted.add(originals[at])
+        } else {
+          expect phrases.restore_links(given.tree, record) fails WrongRecord {}
+        }
+      }
+    }
+  }
+
+  expect accepted.size == originals.size
 }
