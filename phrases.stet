@@ -103,6 +103,13 @@ pub fn restore_links(tree: Tree, record: LinksRecord) -> Links fails WrongRecord
   claim terminates
   claim if succeeds { result.items == tree.items }
 
+  // No record is accepted that to_tree doesn't give for the links that are returned.
+  claim every group_kinds: Map<Text, Text> {
+    if succeeds and to_tree(result, group_kinds) returns (regrouped, its_record) {
+      its_record == record and grouping.have_same_ranges(regrouped.groups, tree.groups)
+    }
+  }
+
   lifted = grouping.ungroup(tree, record.leaders)
   lifting.lower(lifted, record.lifts)
 }
@@ -136,6 +143,9 @@ pub fn lower(links: Links, lifts: [Lift]) -> Links fails WrongRecord {
   }
 
   claim if succeeds { lifting.are_changes(result.heads, links.heads, lifts) }
+  claim if succeeds and lift(result) returns (lifted, changes) {
+    lifted == links and changes == lifts
+  }
 
   lifting.lower(links, lifts)
 }

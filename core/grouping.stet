@@ -1,6 +1,6 @@
 // Makes groups for links that never had any. Each item that has dependents leads one flat group.
 
-import ./building { is_source }
+import ./building { counts_grow, is_source }
 import ./linking { Spine, WrongRecord, are_heads, are_spines, group_joined, led_by }
 import ./links {
   Links, ancestors_are_in_line, descent_is_transitive, heads_decide_the_rest, is_under_root,
@@ -49,6 +49,11 @@ pub spec fn is_grouping(links: Links, groups: [Group], leaders: [Size]) -> Bool 
     }
 }
 
+pub spec fn have_same_ranges(a: [Group], b: [Group]) -> Bool {
+  a.size == b.size
+    and every at in 0..a.size { a[at].start == b[at].start and a[at].end == b[at].end }
+}
+
 // Returns the groups, and the leader of each.
 pub fn group(links: Links, group_kinds: Map<Text, Text>) -> (Tree, List<Size>) {
   proved require links.is_projective()
@@ -58,10 +63,29 @@ pub fn group(links: Links, group_kinds: Map<Text, Text>) -> (Tree, List<Size>) {
   claim result.0.items == links.items and are_families(links, result.0.groups, result.1)
   claim is_grouping(links, result.0.groups, result.1)
 
+  // These links have no other grouping, apart from its kinds.
+  claim every other: List<Group> {
+    every its_leaders: List<Size> {
+      if is_grouping(links, other, its_leaders) {
+        have_same_ranges(result.0.groups, other) and result.1 == its_leaders
+      }
+    }
+  }
+
   spines = flat_spines(links, group_kinds)
   spec led = closing_order(links, links.heads.size)
   spec source = families_of(links, spines, led)
   proof families_are_a_source(links, spines, source, led)
+  prove every other: List<Group> {
+    every its_leaders: List<Size> {
+      if is_grouping(links, other, its_leaders) {
+        is_source(renamed(other, its_leaders, spines), its_leaders, links.heads, spines)
+      }
+    }
+  } by {
+    renamed_is_a_source(links, spines, other, its_leaders)
+  }
+
   building.build(links, spines) catch _ { never }
 }
 

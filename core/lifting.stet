@@ -78,6 +78,7 @@ pub fn lower(lifted: Links, lifts: [Lift]) -> Links fails WrongRecord {
   }
 
   claim if succeeds { are_changes(result.heads, lifted.heads, lifts) }
+  claim if succeeds and lift(result) returns (a, b) { a == lifted and b == lifts }
   claim every source: Links {
     if lift(source) returns (a, b) and a == lifted and b == lifts { succeeds and result == source }
   }
@@ -114,6 +115,7 @@ pub fn lower(lifted: Links, lifts: [Lift]) -> Links fails WrongRecord {
 
   (found, found_lifts) = lift(links)
   if found.heads != lifted.heads or found_lifts != lifts { fail WrongRecord {} }
+  proof heads_decide_the_rest(found, lifted)
   links
 }
 

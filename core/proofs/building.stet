@@ -91,7 +91,7 @@ spec fn is_latest(source: [Group], led: [Size], count: Int, at: Int, latest: Int
     and every item in latest + 1..=at { group_joined(source, led, item) < count }
 }
 
-proof fn counts_grow(led: [Size], item: Int, fewer: Int, more: Int) {
+pub proof fn counts_grow(led: [Size], item: Int, fewer: Int, more: Int) {
   require 0 <= fewer <= more <= led.size
 
   claim led_by(led, item, fewer) <= led_by(led, item, more)

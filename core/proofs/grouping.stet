@@ -107,13 +107,13 @@ spec fn closing_order(links: Links, count: Size) -> [Size] {
   all
 }
 
+spec fn innermost_kind(spines: [Spine], leader: Size) -> Text {
+  if spines.get(leader) is some(spine) and spine.kinds.first() is some(kind) { kind } else { "" }
+}
+
 spec fn family_of(links: Links, spines: [Spine], leader: Size) -> Group {
   Group {
-    kind: if spines.get(leader) is some(spine) and spine.kinds.first() is some(kind) {
-      kind
-    } else {
-      ""
-    },
+    kind: innermost_kind(spines, leader),
     start: first_under(links, leader),
     end: end_under(links, leader),
   }
@@ -225,5 +225,36 @@ proof fn families_are_a_source(links: Links, spines: [Spine], source: [Group], l
 
   prove every at in 0..led.size { led_by(led, led[at], at) == 0 } by {
     leads_one_at_most(led, led[at], at)
+  }
+}
+
+// The same groups, with the kinds that their leaders' spines give them.
+spec fn renamed(groups: [Group], leaders: [Size], spines: [Spine]) -> [Group] {
+  opaque
+
+  claim have_same_ranges(result, groups)
+  claim every at, each in result { each.kind == innermost_kind(spines, leaders.get(at) else 0) }
+
+  range_list(0, groups.size)
+    .map(at => Group { ..groups[at], kind: innermost_kind(spines, leaders.get(at) else 0) })
+}
+
+// Any grouping is a source of the flat spines once it has their kinds, so building has to find it.
+proof fn renamed_is_a_source(links: Links, spines: [Spine], groups: [Group], led: [Size]) {
+  require are_flat(links, spines), is_grouping(links, groups, led)
+
+  spec source = renamed(groups, led, spines)
+  claim is_source(source, led, links.heads, spines)
+
+  prove is_tree(links.heads.size, source)
+  prove are_leaders(source, led)
+  prove every item in 0..links.heads.size {
+    group_joined(source, led, item) == group_joined(groups, led, item)
+  }
+
+  prove every at in 0..led.size {
+    led_by(led, led[at], at) == 0 and led_by(led, led[at], led.size) == 1
+  } by {
+    counts_grow(led, led[at], at, led.size)
   }
 }
