@@ -31,9 +31,12 @@ spec fn is_lifted(links: Links, item: Int, new_head: Size?) -> Bool {
   }
 }
 
-// The lifts are just the changes of head.
+// The lifts are just the changes of head, each listed once, in the order of their items.
 pub spec fn are_changes(before: [Size?], after: [Size?], lifts: [Lift]) -> Bool {
   before.size == after.size
+    and (every b in 0..lifts.size {
+      every a in 0..b { lifts[a].item < lifts[b].item }
+    })
     and (every change in lifts {
       change.item < after.size
         and change.from != change.to

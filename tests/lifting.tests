@@ -23,6 +23,7 @@ fn check(heads: [Size?]) {
   expect lifted.heads == slowly_lifted(heads)
   expect not has_crossing(lifted.heads)
   expect lifts.is_empty() == not has_crossing(heads)
+  expect lifts.map(change => change.item).is_sorted()
   expect lifts.all(change => is_under(heads, change.from, change.to))
   expect phrases.lower(lifted, lifts) == links
 }
@@ -48,4 +49,12 @@ test "lifts that weren't made on these links are refused" {
   }
 
   expect phrases.lower(lifted, wrong) fails WrongRecord {}
+}
+
+test "the right lifts are refused in another order, or with one of them twice" {
+  (lifted, lifts) = phrases.lift(links_of(hearing))
+  [first, second] = lifts else panic("hearing has two lifts")
+  expect phrases.lower(lifted, [second, first]) fails WrongRecord {}
+  expect phrases.lower(lifted, [first, first, second]) fails WrongRecord {}
+  expect phrases.lower(lifted, [first, second, second]) fails WrongRecord {}
 }
