@@ -42,6 +42,12 @@ pub fn to_links(tree: Tree, rules: Rules) -> (Links, TreeRecord) fails NoLeader 
   claim never panics
   claim terminates
   claim succeeds == (rules.leaders(tree) succeeds)
+  claim if fails NoLeader { group, kind } {
+    group < tree.groups.size
+      and rules.leading_child(tree, group) is none
+      and kind == tree.groups[group].kind
+  }
+
   claim if succeeds { result.0.items == tree.items }
 
   // Every other child's leader is linked to the group's leader.

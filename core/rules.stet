@@ -132,8 +132,10 @@ pub fn Rules.leaders(self, tree: Tree) -> List<Size> fails NoLeader {
     }
   }
 
-  claim if fails NoLeader { group, .. } {
-    group < tree.groups.size and @leading_child(tree, group) is none
+  claim if fails NoLeader { group, kind } {
+    group < tree.groups.size
+      and @leading_child(tree, group) is none
+      and kind == tree.groups[group].kind
   }
 
   var leaders = List<Size>()
@@ -145,8 +147,12 @@ pub fn Rules.leaders(self, tree: Tree) -> List<Size> fails NoLeader {
   leaders
 }
 
+// An item leads itself, and a group is led by the item that's listed for it.
 pub fn leader_of(node: Node, leaders: [Size]) -> Size {
   require if node is :group(at) { at < leaders.size }
+
+  claim if node is :item(at) { result == at }
+  claim if node is :group(at) { result == leaders[at] }
 
   match node {
     :item(at) => at

@@ -128,6 +128,8 @@ pub fn Tree.kind(self, node: Node) -> Str {
   }
 
   claim never panics
+  claim if node is :item(at) { result == @items[at].kind }
+  claim if node is :group(at) { result == @groups[at].kind }
 
   match node {
     :item(at) => @items[at].kind
