@@ -98,15 +98,78 @@ fn check_nesting(size: Size, groups: [Group]) fails TreeError {
 
 // Makes a tree of one item.
 pub fn Tree.item(take kind: Text, take text: Text) -> Tree {
+  claim result.items.size == 1 and result.groups.is_empty()
+  claim result.items[0].kind == old kind and result.items[0].text == old text
+
   Tree { items: [Item { kind, text }], groups: [] }
+}
+
+pub spec fn item_count(trees: [Tree]) -> Int { trees.sum(tree => tree.items.size) }
+pub spec fn group_count(trees: [Tree]) -> Int { trees.sum(tree => tree.groups.size) }
+
+// Whether the list has these groups from a position on, each moved right by this many items.
+pub spec fn has_moved(all: [Group], from: Int, groups: [Group], distance: Int) -> Bool {
+  0 <= from and from + groups.size <= all.size and every at in 0..groups.size {
+    all[from + at].kind == groups[at].kind
+      and all[from + at].start == groups[at].start + distance
+      and all[from + at].end == groups[at].end + distance
+  }
 }
 
 // Puts a group around some trees, and fails if there are none. This goes through all that they
 // hold, so Tree.new is the faster way to make a tree that's thousands of groups deep.
 pub fn Tree.group(take kind: Text, children: [Tree]) -> Tree fails TreeError {
+  claim never panics
+  claim fails == children.is_empty()
+  claim if succeeds { result.items == children.flat_map(child => child.items) }
+
+  // Each child keeps its groups, around the same items as before.
+  claim if succeeds {
+    every at, child in children {
+      has_moved(
+        result.groups,
+        group_count(children[..at]),
+        child.groups,
+        item_count(children[..at]),
+      )
+    }
+  }
+
+  // The only other group is the new one, which is around all the rest.
+  claim if succeeds {
+    result.groups.size == group_count(children) + 1
+      and result.groups.last() is some(root)
+      and root.kind == old kind
+      and root.start == 0
+      and root.end == result.items.size
+  }
+
   var items = List<Item>(), groups = List<Group>()
-  for child in children {
-    for inner in child.groups {
+  for done, child in children {
+    invariant items == children[..done].flat_map(each => each.items)
+    invariant items.size == item_count(children[..done]),
+      groups.size == group_count(children[..done])
+    invariant items.size >= done
+    invariant are_nested(groups), every each in groups { each.start < each.end <= items.size }
+    invariant every at in 0..done {
+      has_moved(
+        groups,
+        group_count(children[..at]),
+        children[at].groups,
+        item_count(children[..at]),
+      )
+    }
+
+    spec before = groups
+    for moved, inner in child.groups {
+      invariant groups.size == before.size + moved
+      invariant every at in 0..before.size { groups[at] == before[at] }
+      invariant every at in before.size..groups.size {
+        groups[at].kind == child.groups[at - before.size].kind
+          and groups[at].start == child.groups[at - before.size].start + items.size
+          and groups[at].end == child.groups[at - before.size].end + items.size
+      }
+
       groups.push(Group { ..inner, start: inner.start + items.size, end: inner.end + items.size })
     }
 

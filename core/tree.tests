@@ -35,3 +35,11 @@ test "what isn't a tree is refused" {
   expect Tree.new(items(2), [span(0, 2), span(1, 2)]) fails :out_of_order(1)
   expect Tree.new(items(3), [span(0, 2), span(1, 3), span(0, 3)]) fails :overlap(0, 1)
 }
+
+test "a group keeps its children's items and groups, wherever they land" {
+  pair = Tree.group("P", [Tree.item("a", "0"), Tree.group("Q", [Tree.item("b", "1")])])
+  tree = Tree.group("R", [pair, Tree.item("c", "2"), pair, pair])
+  expect tree.items.map(item => item.text).join("") == "0120101"
+  expect tree.groups.map(group => "{group.kind} {group.start}-{group.end}")
+    == ["Q 1-2", "P 0-2", "Q 4-5", "P 3-5", "Q 6-7", "P 5-7", "R 0-7"]
+}
