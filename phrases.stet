@@ -97,6 +97,8 @@ pub fn to_tree(links: Links, group_kinds: Map<Text, Text> = Map()) -> (Tree, Lin
     grouping.are_families(changed, result.0.groups, result.1.leaders) and result.1.lifts == changes
   }
 
+  claim grouping.are_named(links.items, group_kinds, result.0.groups, result.1.leaders)
+
   (lifted, lifts) = lifting.lift(links)
   (built, leaders) = grouping.group(lifted, group_kinds)
   (built, LinksRecord { leaders, lifts })

@@ -1,6 +1,7 @@
 // Makes groups for links that never had any. Each item that has dependents leads one flat group.
 
 import ./building { counts_grow, is_source }
+import ./item { Item }
 import ./linking { Spine, WrongRecord, are_heads, are_spines, group_joined, led_by }
 import ./links {
   Links, ancestors_are_in_line, descent_is_transitive, heads_decide_the_rest, is_under_root,
@@ -54,6 +55,22 @@ pub spec fn have_same_ranges(a: [Group], b: [Group]) -> Bool {
     and every at in 0..a.size { a[at].start == b[at].start and a[at].end == b[at].end }
 }
 
+// Each group has the kind that the Map gives for its leader's kind, or else that kind itself.
+pub spec fn are_named(
+  items: [Item],
+  group_kinds: Map<Text, Text>,
+  groups: [Group],
+  leaders: [Size],
+) -> Bool {
+  leaders.size == groups.size and every at in 0..groups.size {
+    leaders[at] < items.size and groups[at].kind == kind_led_by(items[leaders[at]], group_kinds)
+  }
+}
+
+spec fn kind_led_by(leader: Item, group_kinds: Map<Text, Text>) -> Text {
+  if group_kinds.has(leader.kind) { group_kinds[leader.kind] } else { leader.kind }
+}
+
 // Returns the groups, and the leader of each.
 pub fn group(links: Links, group_kinds: Map<Text, Text>) -> (Tree, List<Size>) {
   proved require links.is_projective()
@@ -62,6 +79,7 @@ pub fn group(links: Links, group_kinds: Map<Text, Text>) -> (Tree, List<Size>) {
   claim terminates
   claim result.0.items == links.items and are_families(links, result.0.groups, result.1)
   claim is_grouping(links, result.0.groups, result.1)
+  claim are_named(links.items, group_kinds, result.0.groups, result.1)
 
   // These links have no other grouping, apart from its kinds.
   claim every other: List<Group> {
@@ -136,6 +154,9 @@ fn groups_due(links: Links) -> List<Size> {
 
 fn flat_spines(links: Links, group_kinds: Map<Text, Text>) -> List<Spine> {
   claim are_flat(links, result)
+  claim every item, spine in result {
+    every kind in spine.kinds { kind == kind_led_by(links.items[item], group_kinds) }
+  }
 
   var spines = List.filled(links.heads.size, Spine {})
   for at in 0..links.heads.size {

@@ -20,6 +20,12 @@ test "a group that isn't given a kind has its leader's" {
   expect phrases.to_tree(sentence()).0.groups[0].kind == "N"
 }
 
+test "a kind is looked up once, and exactly" {
+  group_kinds: Map<Text, Text> =
+    Map.of_pairs([("N", "V"), ("V", ""), ("v", "S"), ("dog", "S"), ("D", "S")])
+  expect phrases.to_tree(sentence(), group_kinds).0.groups.map(group => group.kind) == ["V", "", ""]
+}
+
 fn check(heads: [Size?]) {
   links = links_of(heads)
   (tree, record) = phrases.to_tree(links)
