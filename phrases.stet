@@ -61,8 +61,14 @@ pub fn to_links(tree: Tree, rules: Rules) -> (Links, TreeRecord) fails NoLeader 
     }
   }
 
+  // No item is cut off from the leader of a group that it's in, and no links cross.
+  claim if succeeds and rules.leaders(tree) returns leaders {
+    linking.are_under_leaders(tree.groups, leaders, result.0) and result.0.is_projective()
+  }
+
   leaders = rules.leaders(tree)
   (links, spines) = linking.link(tree, leaders) catch _ { never }
+  proof linking.groups_hold_together(tree, leaders, links)
   (links, TreeRecord { spines })
 }
 

@@ -53,6 +53,13 @@ pub spec fn are_heads(groups: [Group], leaders: [Size], heads: [Size?]) -> Bool 
   }
 }
 
+// Each item of a group is its leader, or descends from it.
+pub spec fn are_under_leaders(groups: [Group], leaders: [Size], links: Links) -> Bool {
+  leaders.size == groups.size and every at in 0..groups.size {
+    every item in groups[at].start..groups[at].end { links.is_under(item, leaders[at]) }
+  }
+}
+
 pub spec fn level_of(groups: [Group], leaders: [Size], item: Int) -> Int {
   joined = group_joined(groups, leaders, item)
   if joined < leaders.size { led_by(leaders, leaders[joined], joined) } else { 0 }
