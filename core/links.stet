@@ -180,10 +180,23 @@ pub spec fn Links.is_projective(self) -> Bool {
   }
 }
 
+// The list has just those of the first count items that have this head, from left to right.
+spec fn are_dependents(heads: [Size?], head: Int, listed: [Size], count: Int) -> Bool {
+  count <= heads.size
+    and (every item in listed { item < count and heads[item] == head })
+    and (every item in 0..count { heads[item] != head or listed.has(item) })
+    and every k in 1..listed.size { listed[k - 1] < listed[k] }
+}
+
 // Returns the dependents of each item, from left to right.
 pub fn Links.dependents(self) -> List<List<Size>> {
+  claim result.size == @heads.size
+  claim every head, listed in result { are_dependents(@heads, head, listed, @heads.size) }
+
   var dependents = List.filled(@heads.size, List<Size>())
   for at in 0..@heads.size {
+    invariant every head, listed in dependents { are_dependents(@heads, head, listed, at) }
+
     if @heads[at] is some(head) { dependents[head].push(at) }
   }
 

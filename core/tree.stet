@@ -180,7 +180,14 @@ pub fn Tree.group(take kind: Text, children: [Tree]) -> Tree fails TreeError {
   Tree.new(items, groups)
 }
 
+// Returns the part that holds all the others.
 pub fn Tree.root(self) -> Node {
+  claim match result {
+    :item(at) => at == 0 and @items.size == 1 and @groups.is_empty()
+    :group(at) =>
+      at == @groups.size - 1 and @groups[at].start == 0 and @groups[at].end == @items.size
+  }
+
   if @groups.is_empty() { :item(0) } else { :group(@groups.size - 1) }
 }
 

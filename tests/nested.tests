@@ -36,6 +36,23 @@ fn grow(shape: Shape, kind: Str, edit rules: Rules, edit heads: List<Size?>) -> 
   (Tree.item(kind, "word {heads.size}"), heads.size - 1)
 }
 
+// How a shape's tree should print.
+pub fn in_brackets(shape: Shape) -> Text {
+  var words = 0
+  write(shape, "k", edit words)
+}
+
+fn write(shape: Shape, kind: Str, edit words: Int) -> Text {
+  if shape is :branch(children, _) and not children.is_empty() {
+    var text = "({kind}"
+    for at, child in children { text.add(" " + write(child, "{kind}.{at}", edit words)) }
+    return text + ")"
+  }
+
+  words += 1
+  "({kind} word {words})"
+}
+
 // Every shape with this many items and groups in all, with every choice of leading children.
 pub fn all_shapes(nodes: Int) -> List<Shape> {
   if nodes == 1 { return [:leaf] }
