@@ -1,5 +1,7 @@
 // The laws about two calls. This file is only here for its proofs, and users can't import it.
 
+import ./core/grouping { have_same_ranges }
+import ./core/lifting
 import ./phrases { Links, Rules, Tree }
 
 // Groups that are turned into links, and back with the record, are exactly what they were.
@@ -18,5 +20,47 @@ pub proof fn lifts_are_undone(links: Links) {
 pub proof fn links_come_back(links: Links, group_kinds: Map<Text, Text>) {
   claim if phrases.to_tree(links, group_kinds) returns (tree, record) {
     phrases.restore_links(tree, record) == links
+  }
+}
+
+// The groups still come back if the items' texts and kinds were changed in between.
+pub proof fn groups_outlast_edits(tree: Tree, rules: Rules, edited: Links) {
+  claim if phrases.to_links(tree, rules) returns (links, record) and edited.heads == links.heads {
+    phrases.restore_tree(edited, record).groups == tree.groups
+  }
+}
+
+// So do links that were lifted. expected is the original links, between the changed items.
+pub proof fn lifts_outlast_edits(links: Links, edited: Links, expected: Links) {
+  require expected.heads == links.heads, expected.items == edited.items
+
+  claim if phrases.lift(links) returns (lifted, lifts) and edited.heads == lifted.heads {
+    phrases.lower(edited, lifts) == expected
+  }
+
+  if phrases.lift(links) returns (lifted, _) {
+    lifting.lifting_ignores_items(links, expected, lifted.heads)
+  }
+}
+
+// So do links that were grouped, even if the groups' kinds were changed too.
+pub proof fn links_outlast_edits(
+  links: Links,
+  group_kinds: Map<Text, Text>,
+  edited: Tree,
+  expected: Links,
+) {
+  require expected.heads == links.heads, expected.items == edited.items
+
+  claim if phrases.to_tree(links, group_kinds) returns (tree, record)
+      and have_same_ranges(edited.groups, tree.groups) {
+    phrases.restore_links(edited, record) == expected
+  }
+
+  if phrases.to_tree(links, group_kinds) returns (tree, record)
+      and have_same_ranges(edited.groups, tree.groups)
+      and phrases.lift(links) returns (lifted, _) {
+    lifting.lifting_ignores_items(links, expected, lifted.heads)
+    grouping.grouping_ignores_kinds(lifted, tree.groups, edited.groups, record.leaders)
   }
 }

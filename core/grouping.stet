@@ -3,9 +3,7 @@
 import ./building { counts_grow, is_source }
 import ./item { Item }
 import ./linking { Spine, WrongRecord, are_heads, are_spines, group_joined, led_by }
-import ./links {
-  Links, ancestors_are_in_line, descent_is_transitive, heads_decide_the_rest, is_under_root,
-}
+import ./links { Links, ancestors_are_in_line, descent_is_transitive, is_under_root }
 import ./rules { are_leaders }
 import ./tree { Group, Tree, is_tree }
 
@@ -116,17 +114,10 @@ pub fn ungroup(tree: Tree, leaders: [Size]) -> Links fails WrongRecord {
   }
 
   claim every source: Links {
-    if source.items == tree.items and is_grouping(source, tree.groups, leaders) {
-      succeeds and result == source
-    }
+    if is_grouping(source, tree.groups, leaders) { succeeds and result.heads == source.heads }
   }
 
   (links, spines) = linking.link(tree, leaders)
-  prove every source: Links {
-    if source.items == links.items and source.heads == links.heads { identical(source, links) }
-  } by {
-    heads_decide_the_rest(source, links)
-  }
 
   // Any tree can be linked, but group only gives an item one group, and only if it has dependents.
   due = groups_due(links)

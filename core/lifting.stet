@@ -8,7 +8,8 @@ import json { Json }
 import ./ancestry { Family }
 import ./linking { WrongRecord }
 import ./links {
-  Links, descent_is_transitive, has_one_root, heads_decide_the_rest, is_ranked, is_under_root,
+  Links, descent_is_transitive, has_one_root, heads_decide_descent, heads_decide_the_rest,
+  is_ranked, is_under_root,
 }
 
 part proofs/lifting
@@ -83,7 +84,11 @@ pub fn lower(lifted: Links, lifts: [Lift]) -> Links fails WrongRecord {
   claim if succeeds { are_changes(result.heads, lifted.heads, lifts) }
   claim if succeeds and lift(result) returns (a, b) { a == lifted and b == lifts }
   claim every source: Links {
-    if lift(source) returns (a, b) and a == lifted and b == lifts { succeeds and result == source }
+    if source.items == lifted.items
+        and are_lifted(source, lifted.heads)
+        and are_changes(source.heads, lifted.heads, lifts) {
+      succeeds and result == source
+    }
   }
 
   var heads = copy lifted.heads
@@ -117,6 +122,14 @@ pub fn lower(lifted: Links, lifts: [Lift]) -> Links fails WrongRecord {
   }
 
   (found, found_lifts) = lift(links)
+  prove if are_lifted(links, lifted.heads) and are_changes(links.heads, lifted.heads, lifts) {
+    found.heads == lifted.heads and found_lifts == lifts
+  } by {
+    prove every item in 0..found.heads.size { found.heads[item] == lifted.heads[item] }
+    changes_are_unique(links.heads, lifted.heads, lifts, found_lifts, lifts.size)
+    changes_are_unique(links.heads, lifted.heads, found_lifts, lifts, found_lifts.size)
+  }
+
   if found.heads != lifted.heads or found_lifts != lifts { fail WrongRecord {} }
   proof heads_decide_the_rest(found, lifted)
   links

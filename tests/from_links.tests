@@ -1,4 +1,4 @@
-import phrases { Item, Lift, Links, LinksRecord, Tree, WrongRecord }
+import phrases { Group, Item, Lift, Links, LinksRecord, Tree, WrongRecord }
 import ./linked { all_trees, grown, is_under, links_of, slowly_lifted }
 import ./nested { all_shapes, sample }
 
@@ -120,4 +120,13 @@ test "a record is accepted just when to_tree gives it with these groups" {
   }
 
   expect accepted.size == originals.size
+}
+
+test "the items and the groups' kinds can be edited between the two conversions" {
+  (tree, record) = phrases.to_tree(sentence())
+  var items = copy tree.items
+  items[1] = Item { kind: "Name", text: "Rex" }
+  groups = List.filled_by(tree.groups.size, at => Group { ..tree.groups[at], kind: "G{at}" })
+  expect phrases.restore_links(Tree.new(items, groups), record)
+    == Links.new(items, sentence().heads)
 }

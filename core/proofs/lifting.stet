@@ -166,3 +166,34 @@ proof fn lifted_is_projective(links: Links, lifted: Links) {
     }
   }
 }
+
+pub proof fn lifting_ignores_items(a: Links, b: Links, heads: [Size?]) {
+  require a.heads == b.heads, are_lifted(a, heads)
+
+  claim are_lifted(b, heads)
+
+  prove a.heads[a.root] is none and a.root == b.root
+  prove every item in 0..a.heads.size {
+    every other in 0..a.heads.size { a.is_under(item, other) == b.is_under(item, other) }
+  } by {
+    heads_decide_descent(a, b, item, other)
+  }
+
+  prove every item in 0..a.heads.size {
+    every other in 0..a.heads.size { a.reaches(other, item) == b.reaches(other, item) }
+  }
+}
+
+// Two lists of the same changes agree in their first count places.
+proof fn changes_are_unique(before: [Size?], after: [Size?], a: [Lift], b: [Lift], count: Int) {
+  require are_changes(before, after, a), are_changes(before, after, b), 0 <= count <= a.size
+  decreases count
+
+  claim count <= b.size and every k in 0..count { a[k] == b[k] }
+
+  if count > 0 {
+    changes_are_unique(before, after, a, b, count - 1)
+    prove any k in count - 1..b.size { b[k].item == a[count - 1].item }
+    prove any k in count - 1..a.size { a[k].item == b[count - 1].item }
+  }
+}
