@@ -1,11 +1,11 @@
 // Takes long sequences both ways and back, in the shapes that would overflow the stack or take
 // quadratic time if the code were careless. An argument changes the number of items.
 
-import phrases { Item, Links, Rules, Tree }
+import phrases { Group, Item, Links, Rules, Tree }
 
-type Shape = leftward | rightward | star | zigzag | scattered
+type LinkShape = leftward | rightward | star | zigzag | scattered
 
-fn head_of(shape: Shape, at: Int, size: Int) -> Int? {
+fn head_of(shape: LinkShape, at: Int, size: Int) -> Int? {
   match shape {
     :leftward => if at == 0 { none } else { at - 1 }
     :rightward => if at == size - 1 { none } else { at + 1 }
@@ -19,27 +19,113 @@ fn head_of(shape: Shape, at: Int, size: Int) -> Int? {
   }
 }
 
-fn round_trips(shape: Shape, size: Int) -> Bool {
-  items = List.filled(size, Item { kind: "note", text: "C" })
-  heads = List<Size?>.filled_by(size, at => head_of(shape, at, size).map(head => Size(head)))
-  links = Links.new(items, heads)
+fn notes(size: Int) -> List<Item> { List.filled(size, Item { kind: "note", text: "C" }) }
 
-  start = Clock.monotonic()
+fn links_come_back(shape: LinkShape, size: Int) -> Bool {
+  heads = List<Size?>.filled_by(size, at => head_of(shape, at, size).map(head => Size(head)))
+  links = Links.new(notes(size), heads)
+
   (tree, links_record) = phrases.to_tree(links)
   (relinked, tree_record) = phrases.to_links(tree, Rules { fallback: [:last] })
-  is_exact = phrases.restore_links(tree, links_record) == links
+  phrases.restore_links(tree, links_record) == links
     and phrases.restore_tree(relinked, tree_record) == tree
+}
 
-  took = Clock.monotonic() - start
-  Console.print("{shape.name}: {size} items, {links_record.lifts.size} lifts, {took.ms()} ms")
-  is_exact
+// Trees that to_tree never gives, since one item leads many of their groups.
+type TreeShape = tower | tower_on_row | row_of_towers | left_comb | right_comb
+
+// A tree, rules that link every other item straight to the root, and how the tree should print.
+data Sample { tree: Tree, rules: Rules, root: Size, text: Text }
+
+fn group(start: Int, end: Int) -> Group { Group { kind: "G", start, end } }
+
+fn sample(shape: TreeShape, size: Int) -> Sample {
+  note = "(note C)"
+  (from_left, from_right) = (Rules { fallback: [:first] }, Rules { fallback: [:last] })
+  match shape {
+    // One item, in a long run of groups of one child.
+    :tower => Sample {
+      tree: Tree.new(notes(1), List.filled(size, group(0, 1))),
+      rules: Rules {},
+      root: 0,
+      text: "(G ".repeat(size) + note + ")".repeat(size),
+    }
+    // Each group in the run holds every item.
+    :tower_on_row => Sample {
+      tree: Tree.new(notes(size), List.filled(size, group(0, size))),
+      rules: from_right,
+      root: size - 1,
+      text: "(G ".repeat(size) + note + " {note}".repeat(size - 1) + ")".repeat(size),
+    }
+    // One group whose children are towers, each as tall as there are children.
+    :row_of_towers => {
+      side = size.isqrt()
+      towers = List.filled_by(side * side, at => group(at / side, at / side + 1))
+      tower = "(G ".repeat(side) + note + ")".repeat(side)
+      Sample {
+        tree: Tree.new(notes(side), towers + [group(0, side)]),
+        rules: from_left,
+        root: 0,
+        text: "(G" + " {tower}".repeat(side) + ")",
+      }
+    }
+    // In a comb, each of the root's groups adds one item.
+    :left_comb => Sample {
+      tree: Tree.new(notes(size), List.filled_by(size, at => group(0, at + 1))),
+      rules: from_left,
+      root: 0,
+      text: "(G ".repeat(size) + note + ")" + " {note})".repeat(size - 1),
+    }
+    :right_comb => Sample {
+      tree: Tree.new(notes(size), List.filled_by(size, at => group(size - 1 - at, size))),
+      rules: from_right,
+      root: size - 1,
+      text: "(G {note} ".repeat(size - 1) + "(G {note}" + ")".repeat(size),
+    }
+  }
+}
+
+fn groups_come_back(shape: TreeShape, size: Int) -> Bool {
+  Sample { tree, rules, root, text } = sample(shape, size)
+  (links, record) = phrases.to_links(tree, rules)
+  links.root == root
+    and links.depths.all(depth => depth <= 1)
+    and phrases.restore_tree(links, record) == tree
+    and "{tree}" == text
+}
+
+// Tree.group is slow on a deep tree, but mustn't be on a wide one.
+fn row_is_built(size: Int) -> Bool {
+  row = Tree.group("G", List.filled(size, Tree.group("G", [Tree.item("note", "C")])))
+  "{row}" == "(G" + " (G (note C))".repeat(size) + ")"
+}
+
+// One long sequence should take about as long as a hundred that are a hundredth of its size. If the
+// work is quadratic, it takes up to a hundred times as long. The extra second is for a busy
+// machine.
+fn passes<E>(name: Str, size: Int, check: fn(Int) -> Bool fails E) -> Bool {
+  var is_right = true
+  start = Clock.monotonic()
+  for _ in 0..100 { is_right = check(size.ceil_div(100)) and is_right }
+  middle = Clock.monotonic()
+  is_right = check(size) and is_right
+  took = Clock.monotonic() - middle
+
+  is_quick = took < (middle - start) * 10 + 1s
+  verdict = if not is_right { "wrong" } else if not is_quick { "too slow" } else { "ok" }
+  Console.print("{name}: {verdict}, {took.ms()} ms, and {(middle - start).ms()} ms in pieces")
+  is_right and is_quick
 }
 
 fn main() -> u8 {
   size = if Env.args() is [given] { given.to_int() else panic("not a number") } else { 200_000 }
-  for shape in Shape.all {
-    if not round_trips(shape, size) { return 1 }
+  for shape in LinkShape.all {
+    if not passes(shape.name, size, n => links_come_back(shape, n)) { return 1 }
   }
 
-  0
+  for shape in TreeShape.all {
+    if not passes(shape.name, size, n => groups_come_back(shape, n)) { return 1 }
+  }
+
+  if passes("row", size, n => row_is_built(n)) { 0 } else { 1 }
 }
