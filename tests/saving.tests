@@ -1,5 +1,5 @@
 import json { Json }
-import phrases { Group, Item, Links, LinksRecord, Rules, Tree, TreeRecord }
+import phrases { Group, Item, Lift, Links, LinksRecord, Rules, Spine, Tree, TreeRecord }
 import ./linked { grown, links_of }
 import ./nested { Shape, sample }
 
@@ -26,4 +26,33 @@ test "rules can be read from JSON" {
   rules = json.decode<Rules>(`{"by_kind": {"NP": [{"last_of": ["N"]}]}, "fallback": ["first"]}`)
   expect rules.choose("NP", ["D", "N", "N", "PP"]) == 2
   expect rules.choose("PP", ["P", "NP"]) == 0
+}
+
+// A round trip would still pass if a field were renamed, but what users had saved would be lost.
+test "records, items and groups keep the JSON that they have been saved in" {
+  spines = TreeRecord { spines: [Spine { kinds: ["VP", "S"], level: 1 }] }
+  expect json.decode<TreeRecord>(`{"spines": [{"kinds": ["VP", "S"], "level": 1}]}`) == spines
+
+  lifts = LinksRecord { leaders: [4, 2], lifts: [Lift { item: 4, from: 1, to: 2 }] }
+  expect json.decode<LinksRecord>(`{"leaders": [4, 2], "lifts": [{"item": 4, "from": 1, "to": 2}]}`)
+    == lifts
+
+  expect json.decode<Item>(`{"kind": "N", "text": "dog"}`) == Item { kind: "N", text: "dog" }
+  expect json.decode<Group>(`{"kind": "NP", "start": 1, "end": 3}`)
+    == Group { kind: "NP", start: 1, end: 3 }
+}
+
+test "every kind of pick keeps its JSON" {
+  text =
+    `{"by_kind": {"S": [{"first_of": ["V", "N"]}, {"last_of": []}]}, "fallback": ["last", "first"]}`
+  var rules = Rules { fallback: [:last, :first] }
+  rules.by_kind["S"] = [:first_of(["V", "N"]), :last_of([])]
+  expect json.decode<Rules>(text) == rules
+  expect json.decode<Rules>(json.encode(rules)) == rules
+}
+
+// The proofs take it that no position is negative.
+test "a saved record with a negative position isn't read" {
+  expect json.try_decode<LinksRecord>(`{"leaders": [-1], "lifts": []}`) is none
+  expect json.try_decode<TreeRecord>(`{"spines": [{"kinds": [], "level": -1}]}`) is none
 }
