@@ -102,6 +102,8 @@ fn close_groups(
 
   for at in 0..spines.size {
     invariant are_unclosed(edges, closed, unclosed)
+
+    // The groups so far are the source's groups that end before this item.
     invariant every source: List<Group> {
       every led: List<Size> {
         if is_source(source, led, heads, spines) {

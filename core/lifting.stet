@@ -8,8 +8,7 @@ import json { Json }
 import ./ancestry { Family }
 import ./linking { WrongRecord }
 import ./links {
-  Links, descent_is_transitive, has_one_root, heads_decide_descent, heads_decide_the_rest,
-  is_ranked, is_under_root,
+  Links, descent_is_transitive, has_one_root, heads_decide_the_rest, is_ranked, is_under_root,
 }
 
 part proofs/lifting
@@ -60,6 +59,7 @@ pub fn lift(links: Links) -> (Links, List<Lift>) {
   heads = lifted_heads(links)
   var lifts = List<Lift>()
   for item in 0..heads.size {
+    // The lifts so far are the changes before this item.
     invariant are_changes(links.heads[..item], heads[..item], lifts)
 
     if links.heads[item] is some(from) and heads[item] is some(to) and from != to {

@@ -114,7 +114,6 @@ fn find_depths(heads: [Size?]) -> List<Size> fails LinksError {
     while next is some(at) and visits[at] != :measured {
       decreases visits.count(visit => visit == :not_yet)
       invariant if next is some(x) { x < heads.size }
-      invariant every x in 0..first { visits[x] == :measured }
       invariant is_climbing(heads, depths, visits, path)
       invariant if path.last() is some(last) {
         next == heads[last] and path[0] == first
@@ -195,8 +194,6 @@ pub fn Links.dependents(self) -> List<List<Size>> {
 
   var dependents = List.filled(@heads.size, List<Size>())
   for at in 0..@heads.size {
-    invariant every head, listed in dependents { are_dependents(@heads, head, listed, at) }
-
     if @heads[at] is some(head) { dependents[head].push(at) }
   }
 

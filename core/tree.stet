@@ -146,6 +146,7 @@ pub fn Tree.group(take kind: Text, children: [Tree]) -> Tree fails TreeError {
 
   var items = List<Item>(), groups = List<Group>()
   for done, child in children {
+    // The children so far have been laid side by side.
     invariant items == children[..done].flat_map(each => each.items)
     invariant items.size == item_count(children[..done]),
       groups.size == group_count(children[..done])

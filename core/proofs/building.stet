@@ -278,7 +278,6 @@ proof fn closes_only_when_due(
   // The leader's next group ends with the latest part, and no other group can close before it.
   group = group_at(led, leader, closed[leader], led.size)
   counts_grow(led, leader, min(group, count), max(group, count))
-  edges_are_outermost(source, led, heads, spines, edges, group)
   part_leader_is_free(heads.size, source, led, source[group].end - 1, group)
   counts_grow(led, latest, count, group)
 }

@@ -246,7 +246,6 @@ proof fn renamed_is_a_source(links: Links, spines: [Spine], groups: [Group], led
   spec source = renamed(groups, led, spines)
   claim is_source(source, led, links.heads, spines)
 
-  grouping_ignores_kinds(links, groups, source, led)
   prove every at in 0..led.size {
     led_by(led, led[at], at) == 0 and led_by(led, led[at], led.size) == 1
   } by {
@@ -258,10 +257,4 @@ pub proof fn grouping_ignores_kinds(links: Links, groups: [Group], others: [Grou
   require have_same_ranges(others, groups), is_grouping(links, groups, led)
 
   claim is_grouping(links, others, led)
-
-  prove is_tree(links.heads.size, others)
-  prove are_leaders(others, led)
-  prove every item in 0..links.heads.size {
-    group_joined(others, led, item) == group_joined(groups, led, item)
-  }
 }

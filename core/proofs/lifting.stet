@@ -73,16 +73,6 @@ proof fn families_are_transitive(links: Links, families: [Family]) {
   }
 }
 
-proof fn spanning_is_reaching(links: Links, families: [Family], item: Int, other: Int) {
-  require tell_descent(links, families), 0 <= item < families.size, 0 <= other < families.size
-
-  spec last = families.size - 1
-  claim if item < other { links.reaches(other, item) == spans(families, other, item) }
-  claim if other < item {
-    links.reaches(other, item) == spans(families.reversed(), last - other, last - item)
-  }
-}
-
 // The nearest ancestor that reaches an item is the first one on its left or on its right.
 proof fn nearest_is_beside(
   links: Links,
@@ -123,8 +113,6 @@ proof fn nearest_is_beside(
       and if other < item {
         links.reaches(other, item) == spans(families.reversed(), last - other, last - item)
       }
-  } by {
-    spanning_is_reaching(links, families, item, other)
   }
 
   prove every other in 0..families.size { links.is_under(other, links.root) } by {
@@ -172,15 +160,8 @@ pub proof fn lifting_ignores_items(a: Links, b: Links, heads: [Size?]) {
 
   claim are_lifted(b, heads)
 
-  prove a.heads[a.root] is none and a.root == b.root
   prove every item in 0..a.heads.size {
     every other in 0..a.heads.size { a.is_under(item, other) == b.is_under(item, other) }
-  } by {
-    heads_decide_descent(a, b, item, other)
-  }
-
-  prove every item in 0..a.heads.size {
-    every other in 0..a.heads.size { a.reaches(other, item) == b.reaches(other, item) }
   }
 }
 
@@ -191,9 +172,5 @@ proof fn changes_are_unique(before: [Size?], after: [Size?], a: [Lift], b: [Lift
 
   claim count <= b.size and every k in 0..count { a[k] == b[k] }
 
-  if count > 0 {
-    changes_are_unique(before, after, a, b, count - 1)
-    prove any k in count - 1..b.size { b[k].item == a[count - 1].item }
-    prove any k in count - 1..a.size { a[k].item == b[count - 1].item }
-  }
+  if count > 0 { changes_are_unique(before, after, a, b, count - 1) }
 }

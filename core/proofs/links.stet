@@ -74,14 +74,3 @@ proof fn depths_agree(a: Links, b: Links, item: Int) {
 
   if a.heads[item] is some(head) { depths_agree(a, b, head) }
 }
-
-pub proof fn heads_decide_descent(a: Links, b: Links, item: Int, ancestor: Int) {
-  require a.heads == b.heads
-  decreases a.depths.get(item) else 0
-
-  claim a.is_under(item, ancestor) == b.is_under(item, ancestor)
-
-  if 0 <= item < a.heads.size and a.heads[item] is some(head) {
-    heads_decide_descent(a, b, head, ancestor)
-  }
-}
