@@ -7,6 +7,9 @@
   do. Tools that lift the shortest link a step at a time may lift some links further.
 - **What are the groups that are built from links?** The spec gives them no shape or kind. Here each
   item that has dependents leads one flat group, whose kind the caller chooses by the item's kind.
+- **Which records are refused?** The spec only speaks of the returned record. Here a record is
+  refused unless some original converts to it, leaving aside kinds and head rules. So
+  `restore_links` refuses a group of one item, and an item that leads two groups.
 
 ## Rules that must always hold
 1. My items come out as they went in, in the same order.
@@ -16,6 +19,7 @@
 5. A link is only lifted if it skips over an outsider, and only to an item above its head.
 6. Groups turned into links, and back with the record, are exactly the groups that I had.
 7. Links turned into groups, and back with the record, are exactly the links that I had.
+8. A record is refused unless what I'd get back, with the same leaders, converts to that record.
 
 ## Other rules
 - An empty sequence has no root, so it's refused, and so is a forest. One item with no group is a tree.

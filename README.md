@@ -64,34 +64,55 @@ only child always leads. `rules.leaders(tree)` gives the item that leads each gr
 head. Such a link is moved up to the nearest ancestor from which it skips none.
 
 **Records** are plain data, which can be saved as JSON, as can rules, items and groups. The three
-calls that undo fail with `WrongRecord` if the record doesn't fit. But a record has no checksum, so
-one from another sequence is accepted if it happens to fit. You may change the items' texts and
-kinds in between.
+calls that undo fail with `WrongRecord` if the record doesn't fit, which means that nothing converts
+to what they were given and that record. `restore_tree` doesn't know your rules, so it takes any
+child as a group's leading one. And a record has no checksum, so one from another sequence is
+accepted if it happens to fit. You may change the items' texts and kinds in between, and the kinds
+of `to_tree`'s groups.
 
 Nothing recurses, so no tree is too deep, and a conversion takes O(n log n) time in its items and
-groups. All four conversions of a million items take about a second together.
+groups. All four conversions of a million items take a second or two together.
 
 ## What's proved
-For all inputs, as long as memory doesn't run out and std's sort does what it says:
+For all inputs, as long as memory doesn't run out and std, such as its sort, does what it says:
 - Every `Tree` has groups that are unbroken runs of items, and that are nested or apart. In every
   `Links`, each item but the root has one head, and following heads leads to the root. `Links.new`
   accepts all such links, and `Tree.new` all such groups that are in closing order and end with one
   that holds every item. Both keep what they were given.
+- `Tree.group` puts its children's items side by side, in order, keeps their groups around the same
+  items, and adds one group of the given kind around them all. It only fails if there are no
+  children. `Tree.item`, `root`, `children`, `kind` and `dependents` give what they say.
 - All six calls keep the items as they were, in order. They always end, and never panic.
-- The child that the rules pick leads its group, and every other child's leader is linked to that
-  one's. `to_links` only fails if the rules pick none.
+- The child that the rules pick, by the group's kind and its children's, leads its group, and every
+  other child's leader is linked to that one's. All of a group's other items descend from its
+  leader, and no links cross. `to_links` only fails if the rules pick no child of the group that it
+  names.
 - A link is only lifted if it skips over an outsider, and goes to the nearest ancestor from which it
-  skips none. No link that skips one is left.
-- `to_tree` makes one group for each item that has dependents after lifting, and it holds just that
-  item and its descendants.
-- Converting either way, or lifting, and then going back with the record gives exactly the original
-  (proved.stet).
+  skips none. No link that skips one is left. The lifts are just the changes, each listed once, in
+  the order of their items.
+- `to_tree` makes one group for each item that has dependents after lifting. It holds just that item
+  and its descendants, and has the kind that your Map gives for that item's kind, or else that kind.
+- Converting either way, or lifting, and then going back with the record gives exactly the original.
+  If texts or kinds were changed in between, the same groups or links come back with the changed
+  items (proved.stet).
 
-Checked on every call: what `restore_tree` returns has the given links and record, and lifting what
-`lower` returns gives what it was given. That's how they refuse a wrong record.
+## What's checked on every call
+The calls that undo refuse a wrong record by checking their own answer. It's proved that those
+checks let through no other answers than these:
+- `restore_tree` returns a tree that has the given links and record, for some choice of leading
+  children. It doesn't check that any table of rules would make that choice.
+- `restore_links` returns links for which `to_tree` gives the same record, and groups of the same
+  items. It doesn't look at the groups' kinds.
+- `lower` returns links for which `lift` gives the same links and lifts.
+
+Passing `children`, `kind` or `leading_child` a position that isn't in the tree panics.
 
 ## What's only tested
-`Tree.group`, `Tree.root`, `dependents`, the kinds that `to_tree` gives its groups, printing, JSON,
-and which error a bad input gets. The conversions are also compared with slow, plain models, on
+Printing, JSON and its field names, the errors' messages, and which error `Tree.new`, `Tree.group`
+or `Links.new` gives for a bad input. The conversions are also compared with slow, plain models, on
 every tree of up to 8 items and groups, every tree of links on up to 6 items, and larger generated
-ones. test/scale.stet runs them on 200,000 items. The cost in time isn't proved.
+ones. Printing is compared on the same trees of groups.
+
+The costs in time and memory aren't proved. test/scale.stet converts sequences of 200,000 items, and
+converts and prints trees that are 200,000 groups deep. It fails if one takes far longer than a
+hundred small ones of the same shape.
