@@ -40,6 +40,26 @@ LinksError is Shown {
   }
 }
 
+// Whether what the error says is true of these heads.
+spec fn LinksError.describes(self, item_count: Int, heads: [Size?]) -> Bool {
+  match self {
+    :wrong_count => heads.size != item_count
+    :no_root => every head in heads { head is not none }
+    :two_roots(first, second) =>
+      first < second < heads.size and heads[first] is none and heads[second] is none
+    :unknown_head(item) => item < heads.size and heads[item] is some(head) and head >= heads.size
+    :cycle(item) => any path: List<Size> { leads_back(heads, path, item) }
+  }
+}
+
+// Whether the path follows heads through the item, and the head of its last step is that item.
+spec fn leads_back(heads: [Size?], path: [Size], item: Size) -> Bool {
+  (every at in path { at < heads.size })
+    and (every k in 1..path.size { heads[path[k - 1]] == path[k] })
+    and path.has(item)
+    and heads[path[path.size - 1]] == item
+}
+
 pub spec fn are_depths(heads: [Size?], depths: [Size]) -> Bool {
   depths.size == heads.size and every at in 0..heads.size {
     match heads[at] {
@@ -66,6 +86,7 @@ pub spec fn is_ranked(heads: [Size?], ranks: [Size]) -> Bool {
 pub fn Links.new(take items: List<Item>, take heads: List<Size?>) -> Links fails LinksError {
   claim never panics
   claim if succeeds { result.items == old items and result.heads == old heads }
+  claim if fails LinksError(error) { error.describes((old items).size, old heads) }
 
   // Every tree is accepted.
   claim every ranks: List<Size> {
@@ -84,6 +105,7 @@ pub fn Links.new(take items: List<Item>, take heads: List<Size?>) -> Links fails
 
 fn find_root(heads: [Size?]) -> Size fails LinksError {
   claim succeeds == has_one_root(heads)
+  claim if fails LinksError(error) { error.describes(heads.size, heads) }
   claim if succeeds {
     result < heads.size and every at, head in heads { (head is none) == (at == result) }
   }
@@ -99,6 +121,7 @@ fn find_root(heads: [Size?]) -> Size fails LinksError {
 fn find_depths(heads: [Size?]) -> List<Size> fails LinksError {
   claim never panics
   claim if succeeds { are_depths(heads, result) }
+  claim if fails LinksError(error) { error.describes(heads.size, heads) }
   claim every ranks: List<Size> {
     if is_ranked(heads, ranks) { succeeds }
   }
@@ -127,6 +150,7 @@ fn find_depths(heads: [Size?]) -> List<Size> fails LinksError {
         }
       }
 
+      prove if visits[at] == :on_path { leads_back(heads, path, at) }
       if visits[at] == :on_path { fail :cycle(at) }
       visits[at] = :on_path
       path.push(at)

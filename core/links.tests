@@ -16,6 +16,11 @@ test "what isn't a tree is refused" {
   expect Links.new(items(4), [none, 2, 3, 2]) fails :cycle(2)
 }
 
+test "an error names the item that's at fault, and not one that leads to it" {
+  expect Links.new(items(4), [1, none, 1, none]) fails :two_roots(1, 3)
+  expect Links.new(items(4), [none, 2, 3, 4]) fails :unknown_head(3)
+}
+
 // Cayley's formula says how many rooted trees there are on n items.
 test "exactly the trees are accepted" {
   size = each(1..6)
