@@ -34,6 +34,23 @@ TreeError is Shown {
   }
 }
 
+// Whether what the error says is true of these groups, over this many items.
+spec fn TreeError.describes(self, size: Int, groups: [Group]) -> Bool {
+  match self {
+    :no_items => size == 0
+    :bad_range(at) => at < groups.size and not groups[at].start < groups[at].end <= size
+    :out_of_order(at) => at < groups.size and any a in 0..at { groups[a].closes_after(groups[at]) }
+    :overlap(a, b) =>
+      a < b < groups.size and groups[a].start < groups[b].start < groups[a].end < groups[b].end
+    :no_root => size > 1 and every group in groups { group.start > 0 or group.end < size }
+  }
+}
+
+// Of two groups that end together, the outer one closes later.
+spec fn Group.closes_after(self, other: Group) -> Bool {
+  @end > other.end or (@end == other.end and @start < other.start)
+}
+
 // Each group is an unbroken run of items, and is either after each earlier group or around it. The
 // last one holds everything, unless the tree is just one item.
 pub spec fn is_tree(size: Int, groups: [Group]) -> Bool {
@@ -57,6 +74,7 @@ pub fn Tree.new(take items: List<Item>, take groups: List<Group>) -> Tree fails 
   claim never panics
   claim succeeds == is_tree((old items).size, old groups)
   claim if succeeds { result.items == old items and result.groups == old groups }
+  claim if fails TreeError(error) { error.describes((old items).size, old groups) }
 
   if items.is_empty() { fail :no_items }
   check_nesting(items.size, groups)
@@ -72,6 +90,7 @@ pub fn Tree.new(take items: List<Item>, take groups: List<Group>) -> Tree fails 
 fn check_nesting(size: Size, groups: [Group]) fails TreeError {
   claim succeeds
     == ((every group in groups { group.start < group.end <= size }) and are_nested(groups))
+  claim if fails TreeError(error) { error.describes(size, groups) }
 
   // The groups so far that no other one holds, from left to right.
   var outermost = List<Size>()
@@ -120,7 +139,7 @@ pub spec fn has_moved(all: [Group], from: Int, groups: [Group], distance: Int) -
 // hold, so Tree.new is the faster way to make a tree that's thousands of groups deep.
 pub fn Tree.group(take kind: Text, children: [Tree]) -> Tree fails TreeError {
   claim never panics
-  claim fails == children.is_empty()
+  claim if children.is_empty() { fails TreeError.no_items } else { succeeds }
   claim if succeeds { result.items == children.flat_map(child => child.items) }
 
   // Each child keeps its groups, around the same items as before.

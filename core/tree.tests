@@ -36,6 +36,12 @@ test "what isn't a tree is refused" {
   expect Tree.new(items(3), [span(0, 2), span(1, 3), span(0, 3)]) fails :overlap(0, 1)
 }
 
+test "an error names the groups that are at fault, wherever they are in the list" {
+  expect Tree.new(items(4), [span(0, 2), span(2, 3), span(1, 4)]) fails :overlap(0, 2)
+  expect Tree.new(items(4), [span(0, 1), span(1, 3), span(2, 4)]) fails :overlap(1, 2)
+  expect Tree.new(items(4), [span(0, 1), span(2, 4), span(1, 2)]) fails :out_of_order(2)
+}
+
 test "a group keeps its children's items and groups, wherever they land" {
   pair = Tree.group("P", [Tree.item("a", "0"), Tree.group("Q", [Tree.item("b", "1")])])
   tree = Tree.group("R", [pair, Tree.item("c", "2"), pair, pair])
