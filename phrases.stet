@@ -5,6 +5,9 @@
 
 pub module
 
+// This covers all of core/ too. A caller can still break a `require`, by a position out of range.
+must not panic
+
 import json { Json }
 import ./core/building
 import ./core/grouping

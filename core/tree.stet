@@ -288,6 +288,10 @@ pub Tree is Shown {
   fn text(self) -> Text {
     var opening = List.filled(@items.size, List<Size>()), closing = List.filled(@items.size, 0)
     for at, group in reverse @groups {
+      invariant every here in opening {
+        every each in here { each < @groups.size }
+      }
+
       opening[group.start].push(at)
       closing[group.end - 1] += 1
     }
