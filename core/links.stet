@@ -85,6 +85,7 @@ pub spec fn is_ranked(heads: [Size?], ranks: [Size]) -> Bool {
 // Links each item to the item at the position that heads gives for it. The links may cross.
 pub fn Links.new(take items: List<Item>, take heads: List<Size?>) -> Links fails LinksError {
   claim never panics
+  claim terminates
   claim if succeeds { result.items == old items and result.heads == old heads }
   claim if fails LinksError(error) { error.describes((old items).size, old heads) }
 
@@ -213,6 +214,7 @@ spec fn are_dependents(heads: [Size?], head: Int, listed: [Size], count: Int) ->
 
 // Returns the dependents of each item, from left to right.
 pub fn Links.dependents(self) -> List<List<Size>> {
+  claim terminates
   claim result.size == @heads.size
   claim every head, listed in result { are_dependents(@heads, head, listed, @heads.size) }
 

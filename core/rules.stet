@@ -83,6 +83,7 @@ fn try_picks(picks: [Pick], kinds: [Text]) -> Size? {
 pub fn Rules.choose(self, kind: Str, children: [Text]) -> Size? {
   spec own = @by_kind.get(kind) else []
 
+  claim terminates
   claim if children.size == 1 {
     result == 0
   } else if result is some(child) {
@@ -105,6 +106,7 @@ pub fn Rules.leading_child(self, tree: Tree, group: Size) -> Node? {
 
   spec all = tree.children(group)
 
+  claim terminates
   claim if result is some(child) { tree.is_child(group, child) }
 
   // It's the child that choose picks by the group's kind and its children's.
@@ -125,6 +127,7 @@ pub fn Rules.leading_child(self, tree: Tree, group: Size) -> Node? {
 // Returns the position of each group's leader, which is the item that its leading children lead
 // down to.
 pub fn Rules.leaders(self, tree: Tree) -> List<Size> fails NoLeader {
+  claim terminates
   claim if succeeds { are_leaders(tree.groups, result) }
   claim if succeeds {
     every at in 0..tree.groups.size {

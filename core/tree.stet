@@ -72,6 +72,7 @@ pub spec fn are_nested(groups: [Group]) -> Bool {
 // same items, the earlier is the inner one.
 pub fn Tree.new(take items: List<Item>, take groups: List<Group>) -> Tree fails TreeError {
   claim never panics
+  claim terminates
   claim succeeds == is_tree((old items).size, old groups)
   claim if succeeds { result.items == old items and result.groups == old groups }
   claim if fails TreeError(error) { error.describes((old items).size, old groups) }
@@ -139,6 +140,7 @@ pub spec fn has_moved(all: [Group], from: Int, groups: [Group], distance: Int) -
 // hold, so Tree.new is the faster way to make a tree that's thousands of groups deep.
 pub fn Tree.group(take kind: Text, children: [Tree]) -> Tree fails TreeError {
   claim never panics
+  claim terminates
   claim if children.is_empty() { fails TreeError.no_items } else { succeeds }
   claim if succeeds { result.items == children.flat_map(child => child.items) }
 
@@ -250,6 +252,7 @@ pub spec fn Tree.start_of(self, node: Node) -> Int {
 pub fn Tree.children(self, group: Size) -> List<Node> {
   require group < @groups.size
 
+  claim terminates
   claim every child in result { @is_child(group, child) }
   claim every node: Node {
     if @is_child(group, node) { result.has(node) }
@@ -286,6 +289,8 @@ pub fn Tree.children(self, group: Size) -> List<Node> {
 // Shows a tree as in "(NP (D the) (N dog))". That's for people to read, so nothing is escaped.
 pub Tree is Shown {
   fn text(self) -> Text {
+    claim terminates
+
     var opening = List.filled(@items.size, List<Size>()), closing = List.filled(@items.size, 0)
     for at, group in reverse @groups {
       invariant every here in opening {
