@@ -2,6 +2,7 @@
 // quadratic time if the code were careless. An argument changes the number of items.
 
 import phrases { Group, Item, Links, Rules, Tree }
+import unix
 
 type LinkShape = leftward | rightward | star | zigzag | scattered
 
@@ -100,16 +101,21 @@ fn row_is_built(size: Int) -> Bool {
   "{row}" == "(G" + " (G (note C))".repeat(size) + ")"
 }
 
+// Unlike the time on a clock, this stands still while the machine runs something else.
+fn cpu_time() -> Duration {
+  Duration.from_ms(unix.Process.read_clock(:thread) / 1_000_000)
+}
+
 // One long sequence should take about as long as a hundred that are a hundredth of its size. If the
-// work is quadratic, it takes up to a hundred times as long. The extra second is for a busy
-// machine.
+// work is quadratic, it takes up to a hundred times as long. The extra second is for the cache
+// misses and page faults that only a long one has.
 fn passes<E>(name: Str, size: Int, check: fn(Int) -> Bool fails E) -> Bool {
   var is_right = true
-  start = Clock.monotonic()
+  start = cpu_time()
   for _ in 0..100 { is_right = check(size.ceil_div(100)) and is_right }
-  middle = Clock.monotonic()
+  middle = cpu_time()
   is_right = check(size) and is_right
-  took = Clock.monotonic() - middle
+  took = cpu_time() - middle
 
   is_quick = took < (middle - start) * 10 + 1s
   verdict = if not is_right { "wrong" } else if not is_quick { "too slow" } else { "ok" }
