@@ -1,6 +1,7 @@
 #!/bin/sh
-# Adds the package to a new program that says `must not panic`, and proves that program. A user's
-# prover doesn't take this package's own proofs on trust, so they can pass while this fails.
+# Adds the package to a new program that says `must not panic` and makes every public call with any
+# arguments, and proves that program. A user's prover doesn't take this package's own proofs on
+# trust, so they can pass while this fails.
 set -e
 
 package=$PWD
@@ -14,12 +15,38 @@ stet add "$package" local/phrases
 cat > src/main.stet <<'END'
 must not panic
 
-import local/phrases { Item, Links }
+import local/phrases { Group, Item, Links, LinksRecord, Rules, Tree, TreeRecord }
 
-fn main() {
-  links = Links.new([Item { kind: "V", text: "go" }], [none])
-  Console.print("{phrases.to_tree(links).0.items.size}")
+pub fn make(items: List<Item>, groups: List<Group>, heads: List<Size?>, trees: [Tree]) {
+  _ = Tree.new(items, groups) catch _ {}
+  _ = Tree.group("G", trees) catch _ {}
+  _ = Tree.item("N", "dog")
+  _ = Links.new(items, heads) catch _ {}
 }
+
+pub fn inspect(tree: Tree, links: Links, rules: Rules, kinds: [Text], group: Size) {
+  Console.print("{tree} {tree.kind(tree.root())} {links.dependents()}")
+  _ = rules.choose("G", kinds)
+  _ = rules.leaders(tree) catch _ {}
+  if group < tree.groups.size {
+    _ = tree.children(group)
+    _ = rules.leading_child(tree, group)
+  }
+}
+
+pub fn convert(tree: Tree, links: Links, rules: Rules, group_kinds: Map<Text, Text>) {
+  _ = phrases.to_links(tree, rules) catch _ {}
+  _ = phrases.to_tree(links, group_kinds)
+  _ = phrases.lift(links)
+}
+
+pub fn undo(tree: Tree, links: Links, tree_record: TreeRecord, links_record: LinksRecord) {
+  _ = phrases.restore_tree(links, tree_record) catch _ {}
+  _ = phrases.restore_links(tree, links_record) catch _ {}
+  _ = phrases.lower(links, links_record.lifts) catch _ {}
+}
+
+fn main() {}
 END
 
 stet prove
