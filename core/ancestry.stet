@@ -8,8 +8,11 @@ part proofs/ancestry
 // numbers, which begins with the item's own.
 pub data Family { first: Size, size: Size }
 
-// Whether the other family's item is this family's item, or descends from it.
-pub fn Family.includes(self, other: Family) -> Bool { @first <= other.first < @first + @size }
+// Whether the other family's item is this family's item, or descends from it. A `proved require`
+// uses this, and if that called ordinary code, importers couldn't prove that lifting never panics.
+pub spec fn Family.includes(self, other: Family) -> Bool { @first <= other.first < @first + @size }
+
+pub fn Family.has(self, number: Size) -> Bool { @first <= number < @first + @size }
 
 // Returns the family of each item.
 pub fn families(links: Links) -> List<Family> {

@@ -177,7 +177,7 @@ fn reached_from_right(families: [Family]) -> List<Size?> {
     spec var passed: Int = at
 
     // An item that's no longer waiting descends from the next one that is, so it needs no test.
-    while waiting.last() is some(earlier) and family.includes(families[earlier]) {
+    while waiting.last() is some(earlier) and family.has(families[earlier].first) {
       invariant every item in 0..families.size {
         is_first_reacher(families, item, found[item], if item >= passed { at + 1 } else { at })
       }
