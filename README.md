@@ -63,12 +63,15 @@ only child always leads. `rules.leaders(tree)` gives the item that leads each gr
 **Lifting.** A link skips over an outsider if some item between its ends doesn't descend from its
 head. Such a link is moved up to the nearest ancestor from which it skips none.
 
-**Records** are plain data, which can be saved as JSON, as can rules, items and groups. The three
-calls that undo fail with `WrongRecord` if the record doesn't fit, which means that nothing converts
-to what they were given and that record. `restore_tree` doesn't know your rules, so it takes any
-child as a group's leading one. And a record has no checksum, so one from another sequence is
-accepted if it happens to fit. You may change the items' texts and kinds in between, and the kinds
-of `to_tree`'s groups.
+**Records** are plain data. The three calls that undo fail with `WrongRecord` if the record doesn't
+fit, which means that nothing converts to what they were given and that record. `restore_tree`
+doesn't know your rules, so it takes any child as a group's leading one. And a record has no
+checksum, so one from another sequence is accepted if it happens to fit. You may change the items'
+texts and kinds in between, and the kinds of `to_tree`'s groups.
+
+**JSON.** Records, rules, items and groups can be saved as JSON. Read them with
+`json.decode_strict`. Plain `json.decode` skips a misspelled name, so a table whose `by_kind` is
+misspelled would link every group by its `fallback`.
 
 Nothing recurses, so no tree is too deep, and a conversion takes O(n log n) time in its items and
 groups. All four conversions of a million items take a second or two together.

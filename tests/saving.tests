@@ -1,5 +1,5 @@
 import json { Json }
-import phrases { Group, Item, Lift, Links, LinksRecord, Rules, Spine, Tree, TreeRecord }
+import phrases { Group, Item, Lift, Links, LinksRecord, Pick, Rules, Spine, Tree, TreeRecord }
 import ./linked { grown, links_of }
 import ./nested { Shape, sample }
 
@@ -49,6 +49,18 @@ test "every kind of pick keeps its JSON" {
   rules.by_kind["S"] = [:first_of(["V", "N"]), :last_of([])]
   expect json.decode<Rules>(text) == rules
   expect json.decode<Rules>(json.encode(rules)) == rules
+}
+
+// json.decode would skip the name, and the field's default would lose a table or a group.
+test "a strict read refuses a misspelled name, and accepts what was saved" {
+  misspelled = `{"by_knd": {"NP": ["last"]}, "fallback": ["first"]}`
+  expect json.decode_strict<Rules>(misspelled) fails json.Error { .. }
+  expect json.decode_strict<TreeRecord>(`{"spines": [{"kind": ["S"]}]}`) fails json.Error { .. }
+
+  rules = Rules { by_kind: Map.of_pairs([("NP", [Pick.last_of(["N"])])]), fallback: [:first] }
+  record = TreeRecord { spines: [Spine {}, Spine { kinds: ["S"] }] }
+  expect json.decode_strict<Rules>(json.encode(rules)) == rules
+  expect json.decode_strict<TreeRecord>(json.encode(record)) == record
 }
 
 // The proofs take it that no position is negative.
