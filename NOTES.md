@@ -10,6 +10,15 @@
 - **Which records are refused?** The spec only speaks of the returned record. Here a record is
   refused unless some original converts to it, leaving aside kinds and head rules. So
   `restore_links` refuses a group of one item, and an item that leads two groups.
+- **Should a record be tied to its own sequence?** The spec is silent. Here it isn't, so that items
+  can be edited in between. But a record that's mixed up with another's can fit, and then restores
+  the wrong thing with no error. A checksum of the heads or ranges would change the saved records.
+- **May a saved spine leave out a field?** The spec says nothing of saving. Here a missing `kinds`
+  is empty and a missing `level` is 0, even in a strict read, so a damaged record can silently lose
+  a group. Requiring both would break callers who write `Spine {}`.
+- **Must a deep tree be quick to build a group at a time?** The spec gives no sizes. Here
+  `Tree.group` is quadratic on a deep tree, and `Tree.new` is linear. A builder that opens and closes
+  groups would be both quick and convenient, but it's a new interface.
 
 ## Rules that must always hold
 1. My items come out as they went in, in the same order.

@@ -73,8 +73,14 @@ texts and kinds in between, and the kinds of `to_tree`'s groups.
 `json.decode_strict`. Plain `json.decode` skips a misspelled name, so a table whose `by_kind` is
 misspelled would link every group by its `fallback`.
 
-Nothing recurses, so no tree is too deep, and a conversion takes O(n log n) time in its items and
-groups. All four conversions of a million items take a second or two together.
+**Costs.** Nothing recurses, so no tree is too deep, and a conversion takes O(n log n) time in its
+items and groups. All four conversions of a million items take a second or two together. Two things
+can take longer:
+- `Tree.group` copies all that its children hold, so building a tree with it takes its size times
+  its depth. That's about 20 ms for a chain 1,000 groups deep, and several seconds for one of
+  16,000. Build deep trees with `Tree.new`.
+- `to_links` compares a group's children with the kinds in its picks one by one, which matters if a
+  pick lists thousands of kinds. Rules for other kinds of group cost nothing.
 
 ## What's proved
 For all inputs, as long as memory doesn't run out and std, such as its sort, does what it says:
