@@ -118,6 +118,7 @@ fn check_nesting(size: Size, groups: [Group]) fails TreeError {
 
 // Makes a tree of one item.
 pub fn Tree.item(take kind: Text, take text: Text) -> Tree {
+  claim terminates
   claim result.items.size == 1 and result.groups.is_empty()
   claim result.items[0].kind == old kind and result.items[0].text == old text
 
@@ -204,6 +205,7 @@ pub fn Tree.group(take kind: Text, children: [Tree]) -> Tree fails TreeError {
 
 // Returns the part that holds all the others.
 pub fn Tree.root(self) -> Node {
+  claim terminates
   claim match result {
     :item(at) => at == 0 and @items.size == 1 and @groups.is_empty()
     :group(at) =>
@@ -220,6 +222,7 @@ pub fn Tree.kind(self, node: Node) -> Str {
   }
 
   claim never panics
+  claim terminates
   claim if node is :item(at) { result == @items[at].kind }
   claim if node is :group(at) { result == @groups[at].kind }
 
