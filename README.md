@@ -87,11 +87,14 @@ For all inputs, as long as memory doesn't run out and std, such as its sort, doe
 - Every `Tree` has groups that are unbroken runs of items, and that are nested or apart. In every
   `Links`, each item but the root has one head, and following heads leads to the root. `Links.new`
   accepts all such links, and `Tree.new` all such groups that are in closing order and end with one
-  that holds every item. Both keep what they were given.
+  that holds every item. Both keep what they were given, and what their errors say of the input
+  is true.
 - `Tree.group` puts its children's items side by side, in order, keeps their groups around the same
   items, and adds one group of the given kind around them all. It only fails if there are no
   children. `Tree.item`, `root`, `children`, `kind` and `dependents` give what they say.
-- All six calls keep the items as they were, in order. They always end, and never panic.
+- All six calls keep the items as they were, in order.
+- The six calls, the constructors, the methods and printing a tree always end. None of them panics,
+  unless you pass `children`, `kind` or `leading_child` a position that isn't in the tree.
 - The child that the rules pick, by the group's kind and its children's, leads its group, and every
   other child's leader is linked to that one's. All of a group's other items descend from its
   leader, and no links cross. `to_links` only fails if the rules pick no child of the group that it
@@ -114,14 +117,13 @@ checks let through no other answers than these:
   items. It doesn't look at the groups' kinds.
 - `lower` returns links for which `lift` gives the same links and lifts.
 
-Passing `children`, `kind` or `leading_child` a position that isn't in the tree panics.
-
 ## What's only tested
-Printing, JSON and its field names, the errors' messages, and which error `Tree.new`, `Tree.group`
-or `Links.new` gives for a bad input. The conversions are also compared with slow, plain models, on
-every tree of up to 8 items and groups, every tree of links on up to 6 items, and larger generated
-ones. Printing is compared on the same trees of groups.
+What's printed, JSON and its field names, the errors' messages, and which fault is named when an
+input has several. The conversions are also compared with slow, plain models, on every tree of up to
+8 items and groups, every tree of links on up to 6 items, and larger generated ones. Printing is
+compared on the same trees of groups. test/importer.sh checks that a program that says
+`must not panic` can add the package and make each call.
 
 The costs in time and memory aren't proved. test/scale.stet converts sequences of 200,000 items, and
-converts and prints trees that are 200,000 groups deep. It fails if one takes far longer than a
-hundred small ones of the same shape.
+converts and prints trees that are 200,000 groups deep. It fails if one takes far more CPU time than
+a hundred small ones of the same shape.
