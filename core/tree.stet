@@ -172,7 +172,6 @@ pub fn Tree.group(take kind: Text, children: [Tree]) -> Tree fails TreeError {
     invariant items == children[..done].flat_map(each => each.items)
     invariant items.size == item_count(children[..done]),
       groups.size == group_count(children[..done])
-    invariant items.size >= done
     invariant are_nested(groups), every each in groups { each.start < each.end <= items.size }
     invariant every at in 0..done {
       has_moved(
@@ -187,6 +186,8 @@ pub fn Tree.group(take kind: Text, children: [Tree]) -> Tree fails TreeError {
     for moved, inner in child.groups {
       invariant groups.size == before.size + moved
       invariant every at in 0..before.size { groups[at] == before[at] }
+
+      // The child's groups so far have been moved past the earlier children's items.
       invariant every at in before.size..groups.size {
         groups[at].kind == child.groups[at - before.size].kind
           and groups[at].start == child.groups[at - before.size].start + items.size
