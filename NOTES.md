@@ -17,8 +17,8 @@
   is empty and a missing `level` is 0, even in a strict read, so a damaged record can silently lose
   a group. Requiring both would break callers who write `Spine {}`.
 - **Must a deep tree be quick to build a group at a time?** The spec gives no sizes. Here
-  `Tree.group` is quadratic on a deep tree, and `Tree.new` is linear. A builder that opens and closes
-  groups would be both quick and convenient, but it's a new interface.
+  `Tree.group` is quadratic on a deep tree, and `Tree.new` is linear. A builder that opens and
+  closes groups would be both quick and convenient, but it's a new interface.
 
 ## Rules that must always hold
 1. My items come out as they went in, in the same order.
