@@ -1,24 +1,14 @@
 # Notes
 
 ## Open questions about the spec
-- **What if the table doesn't say who leads a group?** The spec is silent. The conversion fails and
-  names the group, since a guess would give wrong links silently. A table can name its own fallback.
-- **How high is a link lifted?** The spec says "a higher item". Here it's the nearest one that will
-  do. Tools that lift the shortest link a step at a time may lift some links further.
-- **What are the groups that are built from links?** The spec gives them no shape or kind. Here each
-  item that has dependents leads one flat group, whose kind the caller chooses by the item's kind.
-- **Which records are refused?** The spec only speaks of the returned record. Here a record is
-  refused unless some original converts to it, leaving aside kinds and head rules. So
-  `restore_links` refuses a group of one item, and an item that leads two groups.
-- **Should a record be tied to its own sequence?** The spec is silent. Here it isn't, so that items
-  can be edited in between. But a record that's mixed up with another's can fit, and then restores
-  the wrong thing with no error. A checksum of the heads or ranges would change the saved records.
-- **May a saved spine leave out a field?** The spec says nothing of saving. Here a missing `kinds`
-  is empty and a missing `level` is 0, even in a strict read, so a damaged record can silently lose
-  a group. Requiring both would break callers who write `Spine {}`.
-- **Must a deep tree be quick to build a group at a time?** The spec gives no sizes. Here
-  `Tree.group` is quadratic on a deep tree, and `Tree.new` is linear. A builder that opens and
-  closes groups would be both quick and convenient, but it's a new interface.
+- **Which fault is first, if a tree or a sentence is wrong both inside and as a whole?** Here it's
+  the one inside, which a reader meets first. So an unclosed tree, or heads that don't make one
+  tree, are only reported if nothing else in that tree or sentence is wrong.
+- **May a text begin with a byte order mark?** The ticket is silent. Here it's refused at line 1, in
+  both forms, since CoNLL-U that lost one wouldn't come back line for line.
+- **How closely are ranges and empty nodes checked?** The ticket only says that they aren't items.
+  Here they need ten columns, none empty, as a word does. Their numbers aren't compared with the
+  words'.
 
 ## Rules that must always hold
 1. My items come out as they went in, in the same order.
@@ -29,11 +19,38 @@
 6. Groups turned into links, and back with the record, are exactly the groups that I had.
 7. Links turned into groups, and back with the record, are exactly the links that I had.
 8. A record is refused unless what I'd get back, with the same leaders, converts to that record.
+9. Whatever is written, in brackets or CoNLL-U, reads back as exactly the trees or links that I wrote.
+10. CoNLL-U that I read and write again with its extras comes back line for line, apart from blank
+    lines and line ends, even if I took it to groups, brackets and back with its record in between.
+11. No text, tree, links or extras make reading or writing panic.
 
 ## Other rules
+Converting:
+- If the table doesn't say who leads a group, the conversion fails and names the group. It never
+  guesses, but a table can name its own fallback.
+- A link is lifted to the nearest item that will do.
+- Each item that has dependents leads one flat group, whose kind the caller chooses by the item's.
+- A record is refused unless some original converts to it, leaving aside kinds and head rules. So
+  `restore_links` refuses a group of one item, and an item that leads two groups.
+- A record has no checksum and isn't tied to its sequence, so items can be edited in between.
+- A saved spine may leave out a field, even in a strict read. A missing `kinds` is empty, and a
+  missing `level` is 0.
+- There's no builder. `Tree.group` is quadratic on a deep tree, and `Tree.new` is linear.
 - An empty sequence has no root, so it's refused, and so is a forest. One item with no group is a tree.
 - A link that passes over the root counts as crossing, since the root is an outsider to it.
 - `Tree.new` refuses groups that are out of order and doesn't sort them, since only their order says
   which of two groups with the same items is the inner one.
 - Kinds are compared exactly, so `NP` isn't `np` or `NP-SBJ`.
 - A record's lifts are in the order of their items, and are refused in any other.
+
+Reading and writing:
+- A line break is a line feed or a carriage return, and lines are counted by line feeds. Other
+  characters, such as a no-break space or U+2028, are ordinary text.
+- In brackets, a fault inside a tree is on the line of the first bracket or text that can't be there.
+- In CoNLL-U, a line of only spaces and tabs is blank.
+- In CoNLL-U, a carriage return is refused unless it ends a line, since it couldn't be written back.
+- A word's number and its head are plain digits. `02` and `+2` are refused at their own line, since
+  they'd be written back as `2`. A head that's too large, by however much, is no such word.
+- Comments, ranges and empty nodes may come anywhere in a sentence, and belong to that sentence. So
+  comments that have a blank line after them are a sentence with no words.
+- Extras are refused unless they'd read back as themselves, even where the links still would.
