@@ -9,7 +9,9 @@ pub module
 must not panic
 
 import json { Json }
+import ./core/brackets
 import ./core/building
+import ./core/faults
 import ./core/grouping
 import ./core/item
 import ./core/lifting
@@ -35,6 +37,9 @@ pub type NoLeader = rules.NoLeader
 pub type Lift = lifting.Lift
 pub type Spine = linking.Spine
 pub type WrongRecord = linking.WrongRecord
+
+pub type ReadError = faults.ReadError
+pub type ReadReason = faults.ReadReason
 
 // The record that restore_tree needs. It has a spine for each item.
 pub data TreeRecord is Json { spines: List<Spine> }
@@ -166,3 +171,6 @@ pub fn lower(links: Links, lifts: [Lift]) -> Links fails WrongRecord {
 
   lifting.lower(links, lifts)
 }
+
+// Reads any number of trees in brackets, such as "(NP (D the) (N dog))".
+pub fn read_brackets(text: Str) -> List<Tree> fails ReadError { brackets.read(text) }

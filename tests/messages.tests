@@ -1,4 +1,4 @@
-import phrases { LinksError, NoLeader, TreeError, WrongRecord }
+import phrases { LinksError, NoLeader, ReadError, ReadReason, TreeError, WrongRecord }
 
 fn tree_message(error: TreeError) -> Text { "{error}" }
 
@@ -25,4 +25,14 @@ test "a conversion says why it failed" {
   wrong_record = WrongRecord {}
   expect "{no_leader}" == "no head rule picks a child of group 2, whose kind is VP"
   expect "{wrong_record}" == "the record doesn't fit what it was given with"
+}
+
+fn read_message(reason: ReadReason) -> Text { "{ReadError { line: 7, reason }}" }
+
+test read_message {
+  :unclosed_tree  => "line 7: the tree that begins here is never closed"
+  :stray_bracket  => "line 7: this bracket closes nothing"
+  :stray_text     => "line 7: a text needs brackets and a kind of its own"
+  :empty_brackets => "line 7: these brackets hold neither a text nor a child"
+  :overfull_item  => "line 7: an item holds only a kind and a text"
 }
