@@ -40,6 +40,8 @@ pub type WrongRecord = linking.WrongRecord
 
 pub type ReadError = faults.ReadError
 pub type ReadReason = faults.ReadReason
+pub type WriteError = faults.WriteError
+pub type WriteReason = faults.WriteReason
 
 // The record that restore_tree needs. It has a spine for each item.
 pub data TreeRecord is Json { spines: List<Spine> }
@@ -174,3 +176,7 @@ pub fn lower(links: Links, lifts: [Lift]) -> Links fails WrongRecord {
 
 // Reads any number of trees in brackets, such as "(NP (D the) (N dog))".
 pub fn read_brackets(text: Str) -> List<Tree> fails ReadError { brackets.read(text) }
+
+// Writes each tree on a line of its own. It fails if an item has an empty kind or text, or if any
+// kind or text has a tab or a line break.
+pub fn write_brackets(trees: [Tree]) -> Text fails WriteError { brackets.write(trees) }

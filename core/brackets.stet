@@ -1,7 +1,7 @@
-// Reads trees in brackets, as in "(NP (D the) (N dog))".
+// Reads and writes trees in brackets, as in "(NP (D the) (N dog))".
 
-import ./escaping { ends_word, read_word }
-import ./faults { ReadError, ReadReason }
+import ./escaping { ends_word, read_word, write_word }
+import ./faults { ReadError, ReadReason, WriteError, WriteReason, check_items, has_break }
 import ./item { Item }
 import ./tree { Group, Tree }
 
@@ -71,4 +71,71 @@ fn read_piece(text: Str, edit at: Size) -> Piece fails ReadReason {
   if text[at] != ')' { fail :overfull_item }
   at += 1
   :item(item)
+}
+
+pub fn write(trees: [Tree]) -> Text fails WriteError {
+  var out = ""
+  for sentence, tree in trees {
+    check(tree) catch reason { fail WriteError { sentence, reason } }
+    write_line(edit out, pieces_of(tree))
+  }
+
+  out
+}
+
+fn check(tree: Tree) fails WriteReason {
+  check_items(tree.items)
+  if tree.groups.find_where(group => has_break(group.kind)) is some(at) { fail :break_in_group(at) }
+}
+
+// This goes from right to left, where the groups are met in the reverse of their list's order. Each
+// pass undoes one of read_tree's.
+fn pieces_of(tree: Tree) -> List<Piece> {
+  var pieces = List<Piece>(), open = List<OpenGroup>()
+  var items_left = tree.items.size, groups_left = tree.groups.size
+  while items_left > 0 or not open.is_empty() {
+    if open.last() is some(inner) and inner.start == items_left {
+      pieces.push(:open(inner.kind))
+      _ = open.pop()
+    } else if groups_left > 0 and tree.groups[groups_left - 1].end == items_left {
+      groups_left -= 1
+      group = tree.groups[groups_left]
+      open.push(OpenGroup { kind: group.kind, start: group.start })
+      pieces.push(:close)
+    } else {
+      items_left -= 1
+      pieces.push(:item(tree.items[items_left]))
+    }
+  }
+
+  pieces.reverse()
+  pieces
+}
+
+fn write_line(edit out: Text, pieces: [Piece]) {
+  for at, piece in pieces {
+    write_piece(edit out, piece)
+    match pieces.get(at + 1) {
+      none => out.push('\n')
+      some(:close) => {}
+      some(_) => out.push(' ')
+    }
+  }
+}
+
+fn write_piece(edit out: Text, piece: Piece) {
+  match piece {
+    :open(kind) => {
+      out.push('(')
+      write_word(edit out, kind)
+    }
+    :item(item) => {
+      out.push('(')
+      write_word(edit out, item.kind)
+      out.push(' ')
+      write_word(edit out, item.text)
+      out.push(')')
+    }
+    :close => out.push(')')
+  }
 }

@@ -22,3 +22,22 @@ pub fn read_word(text: Str, edit at: Size) -> Text {
   word.add(text[from..at])
   word
 }
+
+pub fn write_word(edit out: Text, word: Str) {
+  var from: Size = 0
+  for at in 0..word.size {
+    needs_escape = if word[at] == '\\' {
+      at + 1 == word.size or escapable.has(word[at + 1])
+    } else {
+      escapable.has(word[at])
+    }
+
+    if needs_escape {
+      out.add(word[from..at])
+      out.push('\\')
+      from = at
+    }
+  }
+
+  out.add(word[from..])
+}

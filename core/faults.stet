@@ -1,4 +1,6 @@
-// Why a text can't be read.
+// Why a text can't be read, or a sentence can't be written.
+
+import ./item { Item }
 
 // The first fault in a text. Lines count from 1.
 pub data ReadError { line: Int, reason: ReadReason }
@@ -18,5 +20,35 @@ ReadReason is Shown {
       :empty_brackets => "these brackets hold neither a text nor a child"
       :overfull_item => "an item holds only a kind and a text"
     }
+  }
+}
+
+// sentence is a position in the list that was to be written.
+pub data WriteError { sentence: Size, reason: WriteReason }
+
+// A number is a position in the sentence's items, or in its groups.
+pub type WriteReason = empty_item(Size) | break_in_item(Size) | break_in_group(Size)
+
+WriteError is Shown {
+  fn text(self) -> Text { "sentence {@sentence}: {@reason}" }
+}
+
+WriteReason is Shown {
+  fn text(self) -> Text {
+    match self {
+      :empty_item(item) => "item {item} has an empty kind or text"
+      :break_in_item(item) => "item {item} has a tab or a line break in its kind or text"
+      :break_in_group(group) => "group {group} has a tab or a line break in its kind"
+    }
+  }
+}
+
+// Whether the text has a tab or a line break, which neither form can escape.
+pub fn has_break(text: Str) -> Bool { text.has('\t') or text.has('\n') or text.has('\r') }
+
+pub fn check_items(items: [Item]) fails WriteReason {
+  for at, item in items {
+    if item.kind.is_empty() or item.text.is_empty() { fail :empty_item(at) }
+    if has_break(item.kind) or has_break(item.text) { fail :break_in_item(at) }
   }
 }

@@ -1,4 +1,6 @@
-import phrases { Group, Item, ReadError, ReadReason, Tree }
+import phrases { Group, Item, ReadError, ReadReason, Tree, WriteError }
+import ./nested { Shape, all_shapes, in_brackets, sample }
+import ./texts { all_texts }
 
 const treebank = "( (S (NP (DT the)\n  (NN dog)) (VP (VBD barked)) (. .)) )\n\n(UH yes)"
 
@@ -71,4 +73,101 @@ test fault {
 
 test "a byte order mark is refused" {
   expect phrases.read_brackets("\u{feff}(N a)") fails ReadError { line: 1, reason: :stray_text }
+}
+
+test "each tree is written on one line" {
+  expect phrases.write_brackets(phrases.read_brackets(treebank))
+    == "( (S (NP (DT the) (NN dog)) (VP (VBD barked)) (. .)))\n(UH yes)\n"
+  expect phrases.write_brackets([]) == ""
+}
+
+fn awkward(second: Str) -> Tree {
+  Tree.group("A B", [":)", second, `1\/2`, `a\`].map(text => Tree.item("N", text)))
+}
+
+test "brackets and spaces are escaped, and a backslash only if it has to be" {
+  text = `(A\ B (N :\)) (N 100\ 000) (N 1\/2) (N a\\))` + "\n"
+  expect phrases.write_brackets([awkward("100 000")]) == text
+  expect phrases.read_brackets(text) == [awkward("100 000")]
+}
+
+test "what brackets can't hold is refused, with its sentence and its place" {
+  ok = Tree.item("N", "ok")
+  expect phrases.write_brackets([awkward("")]) fails WriteError {
+    sentence: 0,
+    reason: :empty_item(1),
+  }
+
+  expect phrases.write_brackets([ok, Tree.item("", "a")]) fails WriteError {
+    sentence: 1,
+    reason: :empty_item(0),
+  }
+
+  broken = each("a\tb", "\n", "a\r")
+  expect phrases.write_brackets([ok, ok, awkward(broken)]) fails WriteError {
+    sentence: 2,
+    reason: :break_in_item(1),
+  }
+
+  expect phrases.write_brackets([Tree.item(broken, "a")]) fails WriteError {
+    sentence: 0,
+    reason: :break_in_item(0),
+  }
+
+  expect phrases.write_brackets([ok, Tree.group(broken, [awkward("a")])]) fails WriteError {
+    sentence: 1,
+    reason: :break_in_group(1),
+  }
+}
+
+// The ticket's rule for writing a kind or a text, a character at a time.
+fn slowly_escaped(word: Str) -> Text {
+  chars = word.char_list()
+  var escaped = ""
+  for at, char in chars {
+    if char is '(' | ')' | ' ' { escaped.add(`\`) }
+    if char == '\\' and (at == chars.size - 1 or chars[at + 1] is '(' | ')' | ' ' | '\\') {
+      escaped.add(`\`)
+    }
+
+    escaped.push_char(char)
+  }
+
+  escaped
+}
+
+test "every short word is escaped by the rule, and reads back" {
+  for word in all_texts(["(", ")", " ", `\`, "é"], each(1..6)) {
+    tree = Tree.group(word, [Tree.item(word, word)])
+    escaped = slowly_escaped(word)
+    text = phrases.write_brackets([tree])
+    expect text == "({escaped} ({escaped} {escaped}))\n"
+    expect phrases.read_brackets(text) == [tree]
+  }
+}
+
+fn check(shapes: [Shape]) {
+  trees = shapes.map(shape => sample(shape).tree)
+  text = phrases.write_brackets(trees)
+  expect text == shapes.map(shape => in_brackets(shape).replace("word ", `word\ `) + "\n").join("")
+  expect phrases.read_brackets(text) == trees
+}
+
+test "every small tree is written as it was built, and reads back" { check(all_shapes(each(1..8))) }
+
+test "generated trees are written as they were built, and read back" (shapes: List<Shape>) {
+  check(shapes)
+}
+
+test "every short text is refused, or is written with only its blanks changed" {
+  for text in all_texts(["(", ")", "a", "\n", "(a b)"], each(1..7)) {
+    trees = phrases.read_brackets(text) catch e {
+      expect 1 <= e.line <= text.count("\n") + 1
+      continue
+    }
+
+    written = phrases.write_brackets(trees)
+    expect written.words().list().join("") == text.words().list().join("")
+    expect phrases.read_brackets(written) == trees
+  }
 }

@@ -1,4 +1,6 @@
-import phrases { LinksError, NoLeader, ReadError, ReadReason, TreeError, WrongRecord }
+import phrases {
+  LinksError, NoLeader, ReadError, ReadReason, TreeError, WriteError, WriteReason, WrongRecord,
+}
 
 fn tree_message(error: TreeError) -> Text { "{error}" }
 
@@ -35,4 +37,12 @@ test read_message {
   :stray_text     => "line 7: a text needs brackets and a kind of its own"
   :empty_brackets => "line 7: these brackets hold neither a text nor a child"
   :overfull_item  => "line 7: an item holds only a kind and a text"
+}
+
+fn write_message(reason: WriteReason) -> Text { "{WriteError { sentence: 7, reason }}" }
+
+test write_message {
+  :empty_item(2)     => "sentence 7: item 2 has an empty kind or text"
+  :break_in_item(2)  => "sentence 7: item 2 has a tab or a line break in its kind or text"
+  :break_in_group(2) => "sentence 7: group 2 has a tab or a line break in its kind"
 }
