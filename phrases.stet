@@ -11,6 +11,8 @@ must not panic
 import json { Json }
 import ./core/brackets
 import ./core/building
+import ./core/conllu
+import ./core/extras
 import ./core/faults
 import ./core/grouping
 import ./core/item
@@ -37,6 +39,11 @@ pub type NoLeader = rules.NoLeader
 pub type Lift = lifting.Lift
 pub type Spine = linking.Spine
 pub type WrongRecord = linking.WrongRecord
+
+pub type Sentence = extras.Sentence
+pub type Extras = extras.Extras
+pub type WordExtras = extras.WordExtras
+pub type KindColumn = extras.KindColumn
 
 pub type ReadError = faults.ReadError
 pub type ReadReason = faults.ReadReason
@@ -180,3 +187,9 @@ pub fn read_brackets(text: Str) -> List<Tree> fails ReadError { brackets.read(te
 // Writes each tree on a line of its own. It fails if an item has an empty kind or text, or if any
 // kind or text has a tab or a line break.
 pub fn write_brackets(trees: [Tree]) -> Text fails WriteError { brackets.write(trees) }
+
+// Reads any number of sentences in CoNLL-U. An item's kind is in column 4, or with :xpos in
+// column 5.
+pub fn read_conllu(text: Str, kind_column: KindColumn = :upos) -> List<Sentence> fails ReadError {
+  conllu.read(text, kind_column)
+}

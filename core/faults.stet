@@ -1,11 +1,27 @@
 // Why a text can't be read, or a sentence can't be written.
 
 import ./item { Item }
+import ./links { LinksError }
 
 // The first fault in a text. Lines count from 1.
 pub data ReadError { line: Int, reason: ReadReason }
 
-pub type ReadReason = unclosed_tree | stray_bracket | stray_text | empty_brackets | overfull_item
+pub type ReadReason =
+  // In brackets.
+  | unclosed_tree
+  | stray_bracket
+  | stray_text
+  | empty_brackets
+  | overfull_item
+  // In CoNLL-U. The numbers are how many columns there are, which one is empty, and the number that
+  // the word should have.
+  | stray_return
+  | column_count(Int)
+  | empty_column(Int)
+  | wrong_number(Int)
+  | bad_head
+  | no_words
+  | not_a_tree(LinksError)
 
 ReadError is Shown {
   fn text(self) -> Text { "line {@line}: {@reason}" }
@@ -19,6 +35,13 @@ ReadReason is Shown {
       :stray_text => "a text needs brackets and a kind of its own"
       :empty_brackets => "these brackets hold neither a text nor a child"
       :overfull_item => "an item holds only a kind and a text"
+      :stray_return => "there's a carriage return inside the line"
+      :column_count(count) => "there should be 10 columns between tabs, not {count}"
+      :empty_column(column) => "column {column} is empty"
+      :wrong_number(expected) => "column 1 should be {expected}"
+      :bad_head => "column 7 should be a word's number, or 0"
+      :no_words => "the sentence that begins here has no words"
+      :not_a_tree(error) => "the heads don't make one tree: {error} (item 0 is word 1)"
     }
   }
 }

@@ -32,11 +32,23 @@ test "a conversion says why it failed" {
 fn read_message(reason: ReadReason) -> Text { "{ReadError { line: 7, reason }}" }
 
 test read_message {
-  :unclosed_tree  => "line 7: the tree that begins here is never closed"
-  :stray_bracket  => "line 7: this bracket closes nothing"
-  :stray_text     => "line 7: a text needs brackets and a kind of its own"
-  :empty_brackets => "line 7: these brackets hold neither a text nor a child"
-  :overfull_item  => "line 7: an item holds only a kind and a text"
+  :unclosed_tree   => "line 7: the tree that begins here is never closed"
+  :stray_bracket   => "line 7: this bracket closes nothing"
+  :stray_text      => "line 7: a text needs brackets and a kind of its own"
+  :empty_brackets  => "line 7: these brackets hold neither a text nor a child"
+  :overfull_item   => "line 7: an item holds only a kind and a text"
+  :stray_return    => "line 7: there's a carriage return inside the line"
+  :column_count(9) => "line 7: there should be 10 columns between tabs, not 9"
+  :empty_column(2) => "line 7: column 2 is empty"
+  :wrong_number(2) => "line 7: column 1 should be 2"
+  :bad_head        => "line 7: column 7 should be a word's number, or 0"
+  :no_words        => "line 7: the sentence that begins here has no words"
+}
+
+test "a sentence that isn't a tree says why" {
+  expect read_message(:not_a_tree(:cycle(2)))
+    == "line 7: the heads don't make one tree: "
+      + "following heads from item 2 leads back to it (item 0 is word 1)"
 }
 
 fn write_message(reason: WriteReason) -> Text { "{WriteError { sentence: 7, reason }}" }

@@ -1,0 +1,106 @@
+// Reads links in CoNLL-U, which has a line of ten columns for each word.
+
+import ./extras { Extras, KindColumn, Sentence, WordExtras }
+import ./faults { ReadError, ReadReason }
+import ./item { Item }
+import ./links { Links }
+
+pub fn read(text: Str, kind_column: KindColumn) -> List<Sentence> fails ReadError {
+  // Str.lines would drop a byte order mark, and then the first line wouldn't be written back.
+  lines = text.split('\n').list().map(line => line.trim_suffix("\r"))
+
+  var sentences = List<Sentence>(), at: Size = 0
+  while at < lines.size {
+    if is_blank(lines[at]) {
+      at += 1
+      continue
+    }
+
+    start = at
+    sentence = read_sentence(lines, edit at, kind_column) catch reason {
+      fault = if reason is :no_words | :not_a_tree(_) { start } else { at }
+      fail ReadError { line: fault + 1, reason }
+    }
+
+    sentences.push(sentence)
+  }
+
+  sentences
+}
+
+// Moves to the next blank line, or to the end. If a line is at fault, it stops there.
+fn read_sentence(lines: [Str], edit at: Size, kind_column: KindColumn) -> Sentence
+    fails ReadReason {
+  var items = List<Item>(), heads = List<Size?>(), words = List<WordExtras>()
+  var extra_lines = read_extra_lines(lines, edit at)
+  while at < lines.size and not is_blank(lines[at]) {
+    (item, head, word) = read_word(lines[at], items.size + 1, kind_column, extra_lines)
+    items.push(item)
+    heads.push(head)
+    words.push(word)
+    at += 1
+    extra_lines = read_extra_lines(lines, edit at)
+  }
+
+  if items.is_empty() { fail :no_words }
+  links = Links.new(items, heads) catch error { fail :not_a_tree(error) }
+  Sentence { links, extras: Extras { kind_column, words, lines_after: extra_lines } }
+}
+
+fn read_extra_lines(lines: [Str], edit at: Size) -> List<Text> {
+  var found = List<Text>()
+  while at < lines.size and is_extra_line(lines[at]) {
+    found.push(lines[at])
+    at += 1
+  }
+
+  found
+}
+
+fn read_word(
+  line: Str,
+  number: Int,
+  kind_column: KindColumn,
+  take lines_before: List<Text>,
+) -> (Item, Size?, WordExtras) fails ReadReason {
+  if line.has('\r') { fail :stray_return }
+  columns = line.split('\t').list()
+  [id, text, lemma, upos, xpos, features, head, label, enhanced, misc] =
+    columns else fail :column_count(columns.size)
+  if columns.find_where(column => column.is_empty()) is some(at) { fail :empty_column(at + 1) }
+  if id != "{number}" { fail :wrong_number(number) }
+
+  (kind, other_tag) = if kind_column == :upos { (upos, xpos) } else { (xpos, upos) }
+  word = WordExtras { lines_before, lemma, other_tag, features, label, enhanced, misc }
+  (Item { kind, text }, read_head(head), word)
+}
+
+// Returns the head's position. One that's too large for a Size is still past the last word.
+fn read_head(column: Str) -> Size? fails ReadReason {
+  number = column.bytes.parse_size_clamped() else fail :bad_head
+  if column.size > 1 and column[0] == '0' { fail :bad_head }
+  if number == 0 { none } else { number - 1 }
+}
+
+fn is_blank(line: Str) -> Bool { line.bytes.all(byte => byte == ' ' or byte == '\t') }
+
+// Whether this is one sound line that's a comment, a range or an empty node.
+fn is_extra_line(line: Str) -> Bool {
+  if line.has('\n') or line.has('\r') { return false }
+  if line.get(0) == '#' { return true }
+
+  (id, _) = line.cut('\t')
+  if not is_pair(id, '-') and not is_pair(id, '.') { return false }
+  columns = line.split('\t').list()
+  columns.size == 10 and columns.all(column => not column.is_empty())
+}
+
+// Whether this is two numbers with the sign between them.
+fn is_pair(id: Str, sign: Ascii) -> Bool {
+  (first, rest) = id.cut(sign)
+  rest is some(second) and is_digits(first) and is_digits(second)
+}
+
+fn is_digits(text: Str) -> Bool {
+  not text.is_empty() and text.bytes.all(byte => byte.is_digit())
+}

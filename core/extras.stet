@@ -1,0 +1,28 @@
+// What a sentence in CoNLL-U holds besides its links.
+
+import json { Json }
+import ./links { Links }
+
+// The column that has an item's kind. upos is column 4, and xpos is column 5.
+pub type KindColumn = upos | xpos
+
+// lines_before has the comments, ranges and empty nodes between the previous word and this one.
+// other_tag is whichever of columns 4 and 5 isn't the kind.
+pub data WordExtras is Json {
+  lines_before: List<Text>,
+  lemma: Text,
+  other_tag: Text,
+  features: Text,
+  label: Text,
+  enhanced: Text,
+  misc: Text,
+}
+
+// words has an entry for each item, and lines_after has the lines that follow the last word.
+pub data Extras is Json {
+  kind_column: KindColumn,
+  words: List<WordExtras>,
+  lines_after: List<Text>,
+}
+
+pub data Sentence { links: Links, extras: Extras }
