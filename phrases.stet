@@ -193,3 +193,8 @@ pub fn write_brackets(trees: [Tree]) -> Text fails WriteError { brackets.write(t
 pub fn read_conllu(text: Str, kind_column: KindColumn = :upos) -> List<Sentence> fails ReadError {
   conllu.read(text, kind_column)
 }
+
+// Writes each sentence's links with its extras around them. For links that have no extras, use
+// Sentence.bare. It fails on the same items as write_brackets, and on extras that are damaged or
+// are for another number of items.
+pub fn write_conllu(sentences: [Sentence]) -> Text fails WriteError { conllu.write(sentences) }

@@ -1,7 +1,7 @@
-// Reads links in CoNLL-U, which has a line of ten columns for each word.
+// Reads and writes links in CoNLL-U, which has a line of ten columns for each word.
 
 import ./extras { Extras, KindColumn, Sentence, WordExtras }
-import ./faults { ReadError, ReadReason }
+import ./faults { ReadError, ReadReason, WriteError, WriteReason, check_items, has_break }
 import ./item { Item }
 import ./links { Links }
 
@@ -103,4 +103,70 @@ fn is_pair(id: Str, sign: Ascii) -> Bool {
 
 fn is_digits(text: Str) -> Bool {
   not text.is_empty() and text.bytes.all(byte => byte.is_digit())
+}
+
+pub fn write(sentences: [Sentence]) -> Text fails WriteError {
+  var out = ""
+  for at, sentence in sentences {
+    check(sentence) catch reason { fail WriteError { sentence: at, reason } }
+    write_sentence(edit out, sentence)
+  }
+
+  out
+}
+
+fn check(sentence: Sentence) fails WriteReason {
+  Sentence { links, extras } = sentence
+  if extras.words.size != links.items.size { fail :wrong_extras_count }
+  check_items(links.items)
+  if extras.words.find_where(word => not is_sound(word)) is some(at) { fail :damaged_word(at) }
+  if not extras.lines_after.all(line => is_extra_line(line)) { fail :damaged_lines_after }
+}
+
+fn is_sound(word: WordExtras) -> Bool {
+  word.lines_before.all(line => is_extra_line(line))
+    and is_column(word.lemma)
+    and is_column(word.other_tag)
+    and is_column(word.features)
+    and is_column(word.label)
+    and is_column(word.enhanced)
+    and is_column(word.misc)
+}
+
+fn is_column(text: Str) -> Bool { not text.is_empty() and not has_break(text) }
+
+fn write_sentence(edit out: Text, sentence: Sentence) {
+  Sentence { links, extras } = sentence
+  for at, word in extras.words {
+    write_lines(edit out, word.lines_before)
+    out.add(word_line(at + 1, extras.kind_column, links.items[at], links.heads[at], word))
+    out.push('\n')
+  }
+
+  write_lines(edit out, extras.lines_after)
+  out.push('\n')
+}
+
+fn write_lines(edit out: Text, lines: [Text]) {
+  for line in lines {
+    out.add(line)
+    out.push('\n')
+  }
+}
+
+fn word_line(
+  number: Int,
+  kind_column: KindColumn,
+  item: Item,
+  head: Size?,
+  word: WordExtras,
+) -> Text {
+  tags = match kind_column {
+    :upos => "{item.kind}\t{word.other_tag}"
+    :xpos => "{word.other_tag}\t{item.kind}"
+  }
+
+  head_number = if head is some(at) { at + 1 } else { 0 }
+  "{number}\t{item.text}\t{word.lemma}\t{tags}\t{word.features}"
+    + "\t{head_number}\t{word.label}\t{word.enhanced}\t{word.misc}"
 }

@@ -26,3 +26,19 @@ pub data Extras is Json {
 }
 
 pub data Sentence { links: Links, extras: Extras }
+
+// Makes a sentence that has no other lines, and _ in each column that the links don't fill.
+pub fn Sentence.bare(take links: Links, kind_column: KindColumn = :upos) -> Sentence {
+  word = WordExtras {
+    lines_before: [],
+    lemma: "_",
+    other_tag: "_",
+    features: "_",
+    label: "_",
+    enhanced: "_",
+    misc: "_",
+  }
+
+  extras = Extras { kind_column, words: List.filled(links.items.size, word), lines_after: [] }
+  Sentence { links, extras }
+}

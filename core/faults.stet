@@ -50,7 +50,13 @@ ReadReason is Shown {
 pub data WriteError { sentence: Size, reason: WriteReason }
 
 // A number is a position in the sentence's items, or in its groups.
-pub type WriteReason = empty_item(Size) | break_in_item(Size) | break_in_group(Size)
+pub type WriteReason =
+  | empty_item(Size)
+  | break_in_item(Size)
+  | break_in_group(Size)
+  | wrong_extras_count
+  | damaged_word(Size)
+  | damaged_lines_after
 
 WriteError is Shown {
   fn text(self) -> Text { "sentence {@sentence}: {@reason}" }
@@ -62,6 +68,9 @@ WriteReason is Shown {
       :empty_item(item) => "item {item} has an empty kind or text"
       :break_in_item(item) => "item {item} has a tab or a line break in its kind or text"
       :break_in_group(group) => "group {group} has a tab or a line break in its kind"
+      :wrong_extras_count => "the extras are for another number of items"
+      :damaged_word(item) => "the extras of item {item} wouldn't read back"
+      :damaged_lines_after => "the extras' lines after the last item wouldn't read back"
     }
   }
 }
