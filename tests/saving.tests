@@ -1,5 +1,7 @@
 import json { Json }
-import phrases { Group, Item, Lift, Links, LinksRecord, Pick, Rules, Spine, Tree, TreeRecord }
+import phrases {
+  Extras, Group, Item, Lift, Links, LinksRecord, Pick, Rules, Spine, Tree, TreeRecord,
+}
 import ./linked { grown, links_of }
 import ./nested { Shape, sample }
 
@@ -67,4 +69,20 @@ test "a strict read refuses a misspelled name, and accepts what was saved" {
 test "a saved record with a negative position isn't read" {
   expect json.try_decode<LinksRecord>(`{"leaders": [-1], "lifts": []}`) is none
   expect json.try_decode<TreeRecord>(`{"spines": [{"kinds": [], "level": -1}]}`) is none
+}
+
+test "extras keep the JSON that they have been saved in, and need every field" {
+  saved = `{"kind_column":"xpos","words":[{"lines_before":["# x"],"lemma":"b","other_tag":"c",`
+    + `"features":"e","label":"f","enhanced":"g","misc":"h"}],"lines_after":["# y"]}`
+  extras = phrases.read_conllu("# x\n1\ta\tb\tc\td\te\t0\tf\tg\th\n# y", :xpos)[0].extras
+  expect json.encode(extras) == saved
+  expect json.decode_strict<Extras>(saved) == extras
+
+  field = each(
+    `"kind_column":"xpos",`,
+    `"lines_before":["# x"],`,
+    `"label":"f",`,
+    `,"lines_after":["# y"]`,
+  )
+  expect json.try_decode<Extras>(saved.replace(field, "")) is none
 }

@@ -1,0 +1,64 @@
+import json
+import phrases { Extras, Links, LinksRecord, Rules, Sentence }
+import ./linked { grown, links_of }
+import ./texts { dog_bites, tabbed }
+
+test "a treebank's trees are written as CoNLL-U" {
+  text = "( (S (NP (DT the)\n  (NN dog)) (VP (VBD barked)) (. .)) )\n\n(UH yes)"
+  var rules = Rules {}
+  rules.by_kind["S"] = [:first_of(["VP"])]
+  rules.by_kind["NP"] = [:last]
+  sentences =
+    phrases.read_brackets(text).map(tree => Sentence.bare(phrases.to_links(tree, rules).0, :xpos))
+  expect phrases.write_conllu(sentences) == tabbed("""
+    1|the|_|_|DT|_|2|_|_|_
+    2|dog|_|_|NN|_|3|_|_|_
+    3|barked|_|_|VBD|_|0|_|_|_
+    4|.|_|_|.|_|3|_|_|_
+
+    1|yes|_|_|UH|_|0|_|_|_
+
+
+    """)
+}
+
+// Takes a sentence to brackets and back, with its record and its extras saved as JSON in between.
+fn through_brackets(sentence: Sentence) -> (Text, Sentence) {
+  (tree, record) = phrases.to_tree(sentence.links, Map.of_pairs([("NOUN", "NP"), ("VERB", "S")]))
+  text = phrases.write_brackets([tree])
+  loaded = json.decode_strict<LinksRecord>(json.encode(record))
+  links = phrases.restore_links(phrases.read_brackets(text)[0], loaded)
+  (text, Sentence { links, extras: json.decode_strict<Extras>(json.encode(sentence.extras)) })
+}
+
+test "CoNLL-U comes back from brackets, with its saved record and extras" {
+  (text, back) = through_brackets(phrases.read_conllu(dog_bites)[0])
+  expect text == "(S (NP (DET a) (NOUN dog)) (VERB barked) (S (PRON that) (VERB bites)))\n"
+  expect phrases.write_conllu([back]) == dog_bites + "\n"
+}
+
+test "writing the lifted links changes only the lifted word's head" {
+  sentence = phrases.read_conllu(dog_bites)[0]
+  lifted = Sentence { ..sentence, links: phrases.lift(sentence.links).0 }
+  expect phrases.write_conllu([lifted]) == dog_bites.replace("2\tacl", "3\tacl") + "\n"
+}
+
+test "generated links come back through both forms" (
+  steps: List<(u8, u8)>,
+  kind: Text,
+  text: Text,
+) {
+  plain = links_of(grown(steps))
+  var items = copy plain.items
+  items[0] = phrases.Item { kind, text }
+  sentence = Sentence.bare(Links.new(items, plain.heads))
+  if [kind, text].any(word => word == "" or word.chars.any(char => char is '\t' | '\n' | '\r')) {
+    expect phrases.write_conllu([sentence]) fails phrases.WriteError { sentence: 0, .. }
+    expect through_brackets(sentence) fails phrases.WriteError { sentence: 0, .. }
+    return
+  }
+
+  read = phrases.read_conllu(phrases.write_conllu([sentence]))
+  expect read == [sentence]
+  expect through_brackets(read[0]).1 == sentence
+}
