@@ -2,6 +2,7 @@
 Converts between two ways of analyzing a sequence, such as a sentence or a melody: nested groups (a
 `Tree`), and direct links from each item to its head (`Links`). Each conversion also returns a
 record of what the other form can't hold, and with that record the original comes back exactly.
+It also reads and writes trees in brackets, and links in CoNLL-U.
 
 Add it to a Stet program with `stet add DIR local/phrases`, where DIR is this folder.
 
@@ -31,7 +32,42 @@ fn main() {
 }
 ```
 
-demo/main.stet is another program that uses it.
+## From a treebank to CoNLL-U, and back
+```stet
+import local/phrases { Rules, Sentence }
+
+fn main() {
+  // From brackets to CoNLL-U. A treebank's tags usually go in column 5, which is :xpos.
+  var rules = Rules {}
+  rules.by_kind["S"] = [:first_of(["VP"])]
+  rules.by_kind["NP"] = [:last]
+
+  trees = phrases.read_brackets("( (S (NP (DT the) (NN dog)) (VP (VBD barked))) )")
+  sentences = trees.map(tree => Sentence.bare(phrases.to_links(tree, rules).0, :xpos))
+  conllu = phrases.write_conllu(sentences)
+  Console.print(conllu)
+  // 1  the     _  _  DT   _  2  _  _  _
+  // 2  dog     _  _  NN   _  3  _  _  _
+  // 3  barked  _  _  VBD  _  0  _  _  _
+
+  // From CoNLL-U to brackets.
+  for sentence in phrases.read_conllu(conllu, :xpos) {
+    (tree, record) = phrases.to_tree(sentence.links, Map.of_pairs([("NN", "NP"), ("VBD", "S")]))
+    brackets = phrases.write_brackets([tree])
+    Console.print(brackets)  // (S (NP (DT the) (NN dog)) (VBD barked))
+
+    // With the record and the extras, the same lines come back.
+    links = phrases.restore_links(phrases.read_brackets(brackets)[0], record)
+    back = phrases.write_conllu([Sentence { links, extras: sentence.extras }])
+    Console.print("{back == conllu}")  // true
+  }
+}
+```
+
+These brackets have one flat group for each head, since CoNLL-U doesn't hold the treebank's groups.
+To get those back, keep the record from `to_links` and give it to `restore_tree`.
+
+demo/main.stet is another program that uses the package.
 
 ## The calls
 | Call | What it does |
@@ -42,6 +78,8 @@ demo/main.stet is another program that uses it.
 | `restore_links(tree, record)` | Undoes `to_tree`. |
 | `lift(links)` | Only lifts, and returns links that don't cross and the list of changes. |
 | `lower(links, lifts)` | Undoes `lift`. |
+| `read_brackets(text)`, `write_brackets(trees)` | Read and write any number of trees. |
+| `read_conllu(text, kind_column)`, `write_conllu(sentences)` | Read and write any number of sentences, each with its `links` and its `extras`. An item's kind is in column 4 (`:upos`) unless you pass `:xpos`, for column 5. |
 
 **Items** have a kind and a text, and are known by their positions, which count from 0 and never
 change. So keep anything else about them, such as the label of each one's link, in a list of your
@@ -50,8 +88,8 @@ own.
 **A Tree** is made by `Tree.item` and `Tree.group`, or all at once by `Tree.new(items, groups)`.
 There each `Group { kind, start, end }` covers `start..end`, and the groups are listed in the order
 that their brackets would close. Read one by `items` and `groups`, or walk it by `root()`,
-`children(group)` and `kind(node)`. It prints in brackets, which are for people and can't be read
-back.
+`children(group)` and `kind(node)`. Printing one gives brackets for people, with nothing escaped, so
+use `write_brackets` for text that will be read back.
 
 **Links** are made by `Links.new(items, heads)`, where the root's head is `none`. They may cross.
 Read them by `items`, `heads`, `root`, `depths` and `dependents()`.
@@ -69,7 +107,32 @@ doesn't know your rules, so it takes any child as a group's leading one. And a r
 checksum, so one from another sequence is accepted if it happens to fit. You may change the items'
 texts and kinds in between, and the kinds of `to_tree`'s groups.
 
-**JSON.** Records, rules, items and groups can be saved as JSON. Read them with
+**Brackets.** An item is `(kind text)`, and a group is `(kind child child …)`. A group needs a
+child, but its kind may be empty, and a treebank's outer `( (S …) )` is kept as a group. Spaces,
+tabs and line breaks only separate, and each tree is written on one line. In a kind or a text, a
+backslash before a round bracket, a space or a backslash stands for that character. Any other is
+itself, so `1\/2` is read and written untouched.
+
+**CoNLL-U.** A word's line has ten columns between tabs, none empty. Column 1 counts from 1, column
+2 is the text, and column 7 is the head's number, or 0 for the root. Nothing is escaped, and links
+that cross aren't lifted. Each sentence is written with one blank line after it. Reading also
+accepts CRLF, spare blank lines, and a missing last line end.
+
+**Extras** are all the rest. `extras.words[position]` has a word's `lemma`, `other_tag`, `features`,
+`label`, `enhanced` and `misc` columns, and in `lines_before` the comments, ranges and empty nodes
+just above it. Those after the last word are in `extras.lines_after`. Writing
+`Sentence { links, extras }` puts them back as they were, around the heads, texts and kinds that the
+links have now, with the kind in `extras.kind_column`. For links that have no extras,
+`Sentence.bare(links, kind_column)` fills the other columns with `_`.
+
+**Faults.** Bad text is refused whole, by a `ReadError` that has the `reason` and the `line` of the
+first fault, counted from 1. For an unclosed tree, or a sentence that has no words or whose heads
+don't make one tree, that's the line where it begins. Writing refuses an item whose kind or text is
+empty, a tab or a line break in any kind or text, and extras that are damaged or are for another
+number of items. Its `WriteError` has the `sentence`, and a `reason` that names the item or group.
+Those are positions, so they count from 0.
+
+**JSON.** Records, extras, rules, items and groups can be saved as JSON. Read them with
 `json.decode_strict`. Plain `json.decode` skips a misspelled name, so a table whose `by_kind` is
 misspelled would link every group by its `fallback`.
 

@@ -1,7 +1,7 @@
-// A program that uses the package. It links the words of a sentence, and groups the notes of a
-// tune.
+// A program that uses the package. It links the words of a sentence, groups the notes of a tune,
+// and takes a treebank's text to CoNLL-U and back.
 
-import phrases { Item, Links, Rules, Tree }
+import phrases { Item, Links, Rules, Sentence, Tree }
 
 fn print_links(links: Links) {
   for at, item in links.items {
@@ -45,7 +45,24 @@ fn group_a_tune() {
   Console.print("Restored exactly: {phrases.restore_links(tree, record) == links}")
 }
 
+fn convert_a_treebank() {
+  var rules = Rules {}
+  rules.by_kind["S"] = [:first_of(["VP"])]
+  rules.by_kind["NP"] = [:last]
+
+  trees = phrases.read_brackets("( (S (NP (DT the) (NN dog)) (VP (VBD barked))) )\n(UH yes)")
+  sentences = trees.map(tree => Sentence.bare(phrases.to_links(tree, rules).0, :xpos))
+  conllu = phrases.write_conllu(sentences)
+  Console.print(conllu)
+
+  group_kinds: Map<Text, Text> = Map.of_pairs([("NN", "NP"), ("VBD", "S")])
+  grouped = phrases.read_conllu(conllu, :xpos)
+    .map(sentence => phrases.to_tree(sentence.links, group_kinds).0)
+  Console.print(phrases.write_brackets(grouped))
+}
+
 fn main() {
   link_a_sentence()
   group_a_tune()
+  convert_a_treebank()
 }

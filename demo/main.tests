@@ -19,6 +19,16 @@ test "the demo converts both ways" {
     (cadence (tension F) (tension B) (rest E) (rest C))
       F was lifted from E to C
     Restored exactly: true
+    1\tthe\t_\t_\tDT\t_\t2\t_\t_\t_
+    2\tdog\t_\t_\tNN\t_\t3\t_\t_\t_
+    3\tbarked\t_\t_\tVBD\t_\t0\t_\t_\t_
+
+    1\tyes\t_\t_\tUH\t_\t0\t_\t_\t_
+
+
+    (S (NP (DT the) (NN dog)) (VBD barked))
+    (UH yes)
+
 
     """
 }
