@@ -1,7 +1,8 @@
-// Takes long sequences both ways and back, in the shapes that would overflow the stack or take
-// quadratic time if the code were careless. An argument changes the number of items.
+// Takes long sequences both ways and back, and through both kinds of text, in the shapes that would
+// overflow the stack or take quadratic time if the code were careless. An argument changes the
+// number of items.
 
-import phrases { Group, Item, Links, Rules, Tree }
+import phrases { Group, Item, Links, Rules, Sentence, Tree }
 import unix
 
 type LinkShape = leftward | rightward | star | zigzag | scattered
@@ -30,6 +31,7 @@ fn links_come_back(shape: LinkShape, size: Int) -> Bool {
   (relinked, tree_record) = phrases.to_links(tree, Rules { fallback: [:last] })
   phrases.restore_links(tree, links_record) == links
     and phrases.restore_tree(relinked, tree_record) == tree
+    and phrases.read_conllu(phrases.write_conllu([Sentence.bare(links)]))[0].links == links
 }
 
 // Trees that to_tree never gives, since one item leads many of their groups.
@@ -93,12 +95,45 @@ fn groups_come_back(shape: TreeShape, size: Int) -> Bool {
     and links.depths.all(depth => depth <= 1)
     and phrases.restore_tree(links, record) == tree
     and "{tree}" == text
+    and phrases.read_brackets(text) == [tree]
+    and phrases.write_brackets([tree]) == text + "\n"
 }
 
 // Tree.group is slow on a deep tree, but mustn't be on a wide one.
 fn row_is_built(size: Int) -> Bool {
   row = Tree.group("G", List.filled(size, Tree.group("G", [Tree.item("note", "C")])))
   "{row}" == "(G" + " (G (note C))".repeat(size) + ")"
+}
+
+// Texts that are long in other ways than by one sentence's items.
+type TextShape = many_sentences | long_word | long_comments | late_fault
+
+fn texts_come_back(shape: TextShape, size: Int) -> Bool {
+  word = "1\ta\ta\tN\tN\t_\t0\troot\t_\t_\n"
+  (brackets, conllu) = match shape {
+    // By default, these are 40,000 sentences of 25 words.
+    :many_sentences => {
+      rest = List.filled_by(24, at => "{at + 2}\tdogs\tdog\tNOUN\tNNS\t_\t{at + 1}\tdep\t_\t_\n")
+      (
+        ("(S" + " (NP (NNS dogs))".repeat(25) + ")\n").repeat(size / 5),
+        ("# text = dogs\n" + word + rest.join("") + "\n").repeat(size / 5),
+      )
+    }
+    :long_word => ("(N {`\\\ é\/`.repeat(size)})\n", word.replace("a", "é ".repeat(size)) + "\n")
+    :long_comments => ("", "#\n".repeat(size) + word + "#\n".repeat(size) + "\n")
+    :late_fault => {
+      _ = phrases.read_brackets("(N a)\n".repeat(size) + "(G\n".repeat(size)) catch unclosed {
+        _ = phrases.read_conllu("{word}\n".repeat(size) + "#") catch no_words {
+          return unclosed.line == size + 1 and no_words.line == 2 * size + 1
+        }
+      }
+
+      return false
+    }
+  }
+
+  phrases.write_brackets(phrases.read_brackets(brackets)) == brackets
+    and phrases.write_conllu(phrases.read_conllu(conllu)) == conllu
 }
 
 // Unlike the time on a clock, this stands still while the machine runs something else.
@@ -131,6 +166,10 @@ fn main() -> u8 {
 
   for shape in TreeShape.all {
     if not passes(shape.name, size, n => groups_come_back(shape, n)) { return 1 }
+  }
+
+  for shape in TextShape.all {
+    if not passes(shape.name, size, n => texts_come_back(shape, n)) { return 1 }
   }
 
   if passes("row", size, n => row_is_built(n)) { 0 } else { 1 }
