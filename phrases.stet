@@ -182,19 +182,37 @@ pub fn lower(links: Links, lifts: [Lift]) -> Links fails WrongRecord {
 }
 
 // Reads any number of trees in brackets, such as "(NP (D the) (N dog))".
-pub fn read_brackets(text: Str) -> List<Tree> fails ReadError { brackets.read(text) }
+pub fn read_brackets(text: Str) -> List<Tree> fails ReadError {
+  claim never panics
+  claim terminates
+
+  brackets.read(text)
+}
 
 // Writes each tree on a line of its own. It fails if an item has an empty kind or text, or if any
 // kind or text has a tab or a line break.
-pub fn write_brackets(trees: [Tree]) -> Text fails WriteError { brackets.write(trees) }
+pub fn write_brackets(trees: [Tree]) -> Text fails WriteError {
+  claim never panics
+  claim terminates
+
+  brackets.write(trees)
+}
 
 // Reads any number of sentences in CoNLL-U. An item's kind is in column 4, or with :xpos in
 // column 5.
 pub fn read_conllu(text: Str, kind_column: KindColumn = :upos) -> List<Sentence> fails ReadError {
+  claim never panics
+  claim terminates
+
   conllu.read(text, kind_column)
 }
 
 // Writes each sentence's links with its extras around them. For links that have no extras, use
 // Sentence.bare. It fails on the same items as write_brackets, and on extras that are damaged or
 // are for another number of items.
-pub fn write_conllu(sentences: [Sentence]) -> Text fails WriteError { conllu.write(sentences) }
+pub fn write_conllu(sentences: [Sentence]) -> Text fails WriteError {
+  claim never panics
+  claim terminates
+
+  conllu.write(sentences)
+}

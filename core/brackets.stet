@@ -3,7 +3,9 @@
 import ./escaping { ends_word, read_word, write_word }
 import ./faults { ReadError, ReadReason, WriteError, WriteReason, check_items, has_break }
 import ./item { Item }
-import ./tree { Group, Tree }
+import ./tree { Group, Tree, are_nested }
+
+part proofs/brackets
 
 const blanks = ascii_set(" \t\r\n")
 
@@ -30,8 +32,17 @@ pub fn read(text: Str) -> List<Tree> fails ReadError {
 
 // Moves past a tree and the blanks after it. If it fails, it stops on the line of the fault.
 fn read_tree(text: Str, edit at: Size) -> Tree fails ReadReason {
+  proved require at <= text.size
+  claim at <= text.size
+  claim if succeeds { old at < at }
+
   var items = List<Item>(), groups = List<Group>(), open = List<OpenGroup>()
   loop {
+    decreases text.size - at
+    invariant old at <= at <= text.size
+    invariant can_close(open, items.size, groups)
+    invariant if open.is_empty() { items.is_empty() }
+
     match take read_piece(text, edit at) {
       :open(kind) => open.push(OpenGroup { kind, start: items.size })
       :item(item) => items.push(item)
@@ -50,6 +61,10 @@ fn read_tree(text: Str, edit at: Size) -> Tree fails ReadReason {
 }
 
 fn read_piece(text: Str, edit at: Size) -> Piece fails ReadReason {
+  proved require at <= text.size
+  claim at <= text.size
+  claim if succeeds { old at < at }
+
   if at == text.size { fail :unclosed_tree }
   if text[at] == ')' {
     at += 1
@@ -94,6 +109,13 @@ fn pieces_of(tree: Tree) -> List<Piece> {
   var pieces = List<Piece>(), open = List<OpenGroup>()
   var items_left = tree.items.size, groups_left = tree.groups.size
   while items_left > 0 or not open.is_empty() {
+    decreases items_left + 2 * groups_left + open.size
+    invariant items_left <= tree.items.size, groups_left <= tree.groups.size
+    invariant can_close(open, items_left, tree.groups[..groups_left])
+    invariant if open.is_empty() {
+      items_left == tree.items.size and groups_left == tree.groups.size or items_left == 0
+    }
+
     if open.last() is some(inner) and inner.start == items_left {
       pieces.push(:open(inner.kind))
       _ = open.pop()

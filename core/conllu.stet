@@ -31,6 +31,10 @@ pub fn read(text: Str, kind_column: KindColumn) -> List<Sentence> fails ReadErro
 // Moves to the next blank line, or to the end. If a line is at fault, it stops there.
 fn read_sentence(lines: [Str], edit at: Size, kind_column: KindColumn) -> Sentence
     fails ReadReason {
+  proved require at <= lines.size
+  claim at <= lines.size
+  claim if succeeds { old at < at }
+
   var items = List<Item>(), heads = List<Size?>(), words = List<WordExtras>()
   var extra_lines = read_extra_lines(lines, edit at)
   while at < lines.size and not is_blank(lines[at]) {
@@ -136,6 +140,8 @@ fn is_sound(word: WordExtras) -> Bool {
 fn is_column(text: Str) -> Bool { not text.is_empty() and not has_break(text) }
 
 fn write_sentence(edit out: Text, sentence: Sentence) {
+  proved require sentence.extras.words.size == sentence.links.items.size
+
   Sentence { links, extras } = sentence
   for at, word in extras.words {
     write_lines(edit out, word.lines_before)

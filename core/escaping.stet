@@ -7,9 +7,14 @@ const escapable = ascii_set("() \\")
 
 // Reads the word at a position, which may be empty, and moves past it.
 pub fn read_word(text: Str, edit at: Size) -> Text {
+  proved require text.is_boundary(at)
+  claim old at <= at <= text.size
+
   // What's between from and at hasn't been added yet.
   var word = "", from = at
   while at < text.size and not ends_word.has(text[at]) {
+    invariant old at <= from <= at <= text.size, text.is_boundary(from)
+
     if text[at] == '\\' and at + 1 < text.size and escapable.has(text[at + 1]) {
       word.add(text[from..at])
       at += 1

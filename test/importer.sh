@@ -15,7 +15,7 @@ stet add "$package" local/phrases
 cat > src/main.stet <<'END'
 must not panic
 
-import local/phrases { Group, Item, Links, LinksRecord, Rules, Tree, TreeRecord }
+import local/phrases { Group, Item, Links, LinksRecord, Rules, Sentence, Tree, TreeRecord }
 
 pub fn make(items: List<Item>, groups: List<Group>, heads: List<Size?>, trees: [Tree]) {
   _ = Tree.new(items, groups) catch _ {}
@@ -44,6 +44,17 @@ pub fn undo(tree: Tree, links: Links, tree_record: TreeRecord, links_record: Lin
   _ = phrases.restore_tree(links, tree_record) catch _ {}
   _ = phrases.restore_links(tree, links_record) catch _ {}
   _ = phrases.lower(links, links_record.lifts) catch _ {}
+}
+
+pub fn read_text(text: Str, kind_column: phrases.KindColumn) {
+  _ = phrases.read_brackets(text) catch e { Console.print("{e}") }
+  _ = phrases.read_conllu(text, kind_column) catch _ {}
+}
+
+pub fn write_text(trees: [Tree], sentences: [Sentence], links: Links) {
+  _ = phrases.write_brackets(trees) catch e { Console.print("{e}") }
+  _ = phrases.write_conllu(sentences) catch _ {}
+  _ = Sentence.bare(links)
 }
 
 fn main() {}
