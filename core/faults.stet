@@ -75,10 +75,24 @@ WriteReason is Shown {
   }
 }
 
-// Whether the text has a tab or a line break, which neither form can escape.
-pub fn has_break(text: Str) -> Bool { text.has('\t') or text.has('\n') or text.has('\r') }
+// Whether the text is free of tabs and line breaks, which neither form can escape.
+pub spec fn is_unbroken(text: [u8]) -> Bool {
+  every byte in text { byte != '\t' and byte != '\n' and byte != '\r' }
+}
+
+pub spec fn is_filled(text: [u8]) -> Bool { text.size > 0 and is_unbroken(text) }
+
+pub spec fn can_write_item(item: Item) -> Bool { is_filled(item.kind) and is_filled(item.text) }
+
+pub fn has_break(text: Str) -> Bool {
+  claim result == not is_unbroken(text)
+
+  text.has('\t') or text.has('\n') or text.has('\r')
+}
 
 pub fn check_items(items: [Item]) fails WriteReason {
+  claim succeeds == every item in items { can_write_item(item) }
+
   for at, item in items {
     if item.kind.is_empty() or item.text.is_empty() { fail :empty_item(at) }
     if has_break(item.kind) or has_break(item.text) { fail :break_in_item(at) }
