@@ -64,3 +64,8 @@ pub proof fn links_outlast_edits(
     grouping.grouping_ignores_kinds(lifted, tree.groups, edited.groups, record.leaders)
   }
 }
+
+// Whatever is written in brackets reads back as the same trees.
+pub proof fn brackets_read_back(trees: List<Tree>) {
+  claim if phrases.write_brackets(trees) returns text { phrases.read_brackets(text) == trees }
+}

@@ -1,7 +1,10 @@
 // Reads and writes trees in brackets, as in "(NP (D the) (N dog))".
 
-import ./escaping { ends_word, read_word, write_word }
-import ./faults { ReadError, ReadReason, WriteError, WriteReason, check_items, has_break }
+import ./escaping { ends_word, escaped, has_word, read_word, write_word }
+import ./faults {
+  ReadError, ReadReason, WriteError, WriteReason, can_write_item, check_items, has_break,
+  is_unbroken,
+}
 import ./item { Item }
 import ./tree { Group, Tree, are_nested }
 
@@ -15,9 +18,41 @@ type Piece = open(Text) | item(Item) | close
 // A group whose bracket hasn't closed yet.
 data OpenGroup { kind: Text, start: Size }
 
+pub spec fn can_write(tree: Tree) -> Bool {
+  (every item in tree.items { can_write_item(item) })
+    and every group in tree.groups { is_unbroken(group.kind) }
+}
+
+// Whether the text has a line for each tree, whose pieces build that tree.
+pub spec fn spells(text: [u8], trees: [Tree]) -> Bool {
+  any plan: Plan { spells_by(text, plan, trees) }
+}
+
 pub fn read(text: Str) -> List<Tree> fails ReadError {
+  claim every expected: List<Tree> {
+    if spells(text, expected) { succeeds and result == expected }
+  }
+
   var trees = List<Tree>(), at: Size = text.bytes.skip(0, blanks)
   while at < text.size {
+    invariant every plan: Plan {
+      every expected: List<Tree> {
+        if spells_by(text, plan, expected) {
+          trees.size <= expected.size
+            and trees == expected[..trees.size]
+            and at == lines_of(plan.rows[..trees.size]).size
+        }
+      }
+    }
+
+    prove every plan: Plan {
+      every expected: List<Tree> {
+        if spells_by(text, plan, expected) and at == lines_of(plan.rows[..trees.size]).size {
+          trees.size < expected.size and has_line(text, at, plan.rows[trees.size].pieces)
+        }
+      }
+    }
+
     start = at
     tree = read_tree(text, edit at) catch reason {
       fault = if reason is :unclosed_tree { start } else { at }
@@ -35,13 +70,40 @@ fn read_tree(text: Str, edit at: Size) -> Tree fails ReadReason {
   proved require at <= text.size
   claim at <= text.size
   claim if succeeds { old at < at }
+  claim every row: Row {
+    every tree: Tree {
+      if row.builds(tree) and has_line(text, old at, row.pieces) {
+        succeeds and result == tree and at == old at + line_of(row.pieces).size
+      }
+    }
+  }
 
+  spec var done = 0
   var items = List<Item>(), groups = List<Group>(), open = List<OpenGroup>()
   loop {
     decreases text.size - at
     invariant old at <= at <= text.size
     invariant can_close(open, items.size, groups)
     invariant if open.is_empty() { items.is_empty() }
+    invariant done >= 0
+    invariant every row: Row {
+      every tree: Tree {
+        if row.builds(tree) and has_line(text, old at, row.pieces) {
+          done < row.pieces.size
+            and finishes(row.pieces[done..], open, items.size, groups.size, tree)
+            and items.is_prefix_of(tree.items)
+            and groups.is_prefix_of(tree.groups)
+            and has_line(text, at, row.pieces[done..])
+            and at + line_of(row.pieces[done..]).size == old at + line_of(row.pieces).size
+        }
+      }
+    }
+
+    prove every row: Row {
+      if done < row.pieces.size { steps_on(text, at, row.pieces[done..]) }
+    } by {
+      if done < row.pieces.size { line_steps_on(text, at, row.pieces[done..]) }
+    }
 
     match take read_piece(text, edit at) {
       :open(kind) => open.push(OpenGroup { kind, start: items.size })
@@ -53,6 +115,7 @@ fn read_tree(text: Str, edit at: Size) -> Tree fails ReadReason {
       }
     }
 
+    spec done += 1
     at = text.bytes.skip(at, blanks)
     if open.is_empty() {
       return Tree.new(items, groups) catch _ { never }
@@ -64,6 +127,13 @@ fn read_piece(text: Str, edit at: Size) -> Piece fails ReadReason {
   proved require at <= text.size
   claim at <= text.size
   claim if succeeds { old at < at }
+  claim every piece: Piece {
+    if has_piece(text, old at, piece) {
+      succeeds
+        and result == piece
+        and text.bytes.skip(at, blanks) == text.bytes.skip(old at + spelling(piece).size, blanks)
+    }
+  }
 
   if at == text.size { fail :unclosed_tree }
   if text[at] == ')' {
@@ -89,16 +159,27 @@ fn read_piece(text: Str, edit at: Size) -> Piece fails ReadReason {
 }
 
 pub fn write(trees: [Tree]) -> Text fails WriteError {
+  claim succeeds == every tree in trees { can_write(tree) }
+  claim if succeeds { spells(result, trees) }
+
+  spec var plan = Plan { rows: [] }
   var out = ""
   for sentence, tree in trees {
+    invariant spells_by(out, plan, trees[..sentence])
+    invariant every earlier in trees[..sentence] { can_write(earlier) }
+
     check(tree) catch reason { fail WriteError { sentence, reason } }
-    write_line(edit out, pieces_of(tree))
+    pieces = pieces_of(tree)
+    write_line(edit out, pieces)
+    spec plan = Plan { rows: plan.rows + [Row { pieces }] }
   }
 
   out
 }
 
 fn check(tree: Tree) fails WriteReason {
+  claim succeeds == can_write(tree)
+
   check_items(tree.items)
   if tree.groups.find_where(group => has_break(group.kind)) is some(at) { fail :break_in_group(at) }
 }
@@ -106,6 +187,9 @@ fn check(tree: Tree) fails WriteReason {
 // This goes from right to left, where the groups are met in the reverse of their list's order. Each
 // pass undoes one of read_tree's.
 fn pieces_of(tree: Tree) -> List<Piece> {
+  proved require can_write(tree)
+  claim Row { pieces: result }.builds(tree)
+
   var pieces = List<Piece>(), open = List<OpenGroup>()
   var items_left = tree.items.size, groups_left = tree.groups.size
   while items_left > 0 or not open.is_empty() {
@@ -115,6 +199,10 @@ fn pieces_of(tree: Tree) -> List<Piece> {
     invariant if open.is_empty() {
       items_left == tree.items.size and groups_left == tree.groups.size or items_left == 0
     }
+
+    invariant every outer in open { is_unbroken(outer.kind) }
+    invariant pieces.is_empty() == (open.is_empty() and items_left > 0)
+    invariant finishes(pieces.reversed(), open, items_left, groups_left, tree)
 
     if open.last() is some(inner) and inner.start == items_left {
       pieces.push(:open(inner.kind))
@@ -135,7 +223,11 @@ fn pieces_of(tree: Tree) -> List<Piece> {
 }
 
 fn write_line(edit out: Text, pieces: [Piece]) {
+  claim out == old out + line_of(pieces)
+
   for at, piece in pieces {
+    invariant out + line_of(pieces[at..]) == old out + line_of(pieces)
+
     write_piece(edit out, piece)
     match pieces.get(at + 1) {
       none => out.push('\n')
@@ -146,6 +238,8 @@ fn write_line(edit out: Text, pieces: [Piece]) {
 }
 
 fn write_piece(edit out: Text, piece: Piece) {
+  claim out == old out + spelling(piece)
+
   match piece {
     :open(kind) => {
       out.push('(')

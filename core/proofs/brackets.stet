@@ -14,3 +14,110 @@ spec fn can_close(open: [OpenGroup], item_count: Int, closed: [Group]) -> Bool {
       every group in closed { group.end <= outer.start or outer.start <= group.start }
     }
 }
+
+// The pieces of one tree, and of each tree in a text.
+spec data Row { pieces: List<Piece> }
+spec data Plan { rows: List<Row> }
+
+spec fn Row.builds(self, tree: Tree) -> Bool {
+  @pieces.size > 0 and finishes(@pieces, [], 0, 0, tree)
+}
+
+// Whether the pieces give the rest of the tree, after this many of its items and closed groups.
+// Only the last piece leaves no group open.
+spec fn finishes(
+  pieces: [Piece],
+  open: [OpenGroup],
+  items: Size,
+  groups: Size,
+  tree: Tree,
+) -> Bool {
+  decreases pieces.size
+
+  first = pieces.first()
+    else return open.is_empty() and items == tree.items.size and groups == tree.groups.size
+  rest = pieces[1..]
+  is_sound(first) and match first {
+    :open(kind) => rest.size > 0
+      and finishes(rest, open + [OpenGroup { kind, start: items }], items, groups, tree)
+    :item(item) => items < tree.items.size
+      and item == tree.items[items]
+      and open.is_empty() == rest.is_empty()
+      and finishes(rest, open, items + 1, groups, tree)
+    :close => open.last() is some(inner)
+      and groups < tree.groups.size
+      and tree.groups[groups] == Group { kind: inner.kind, start: inner.start, end: items }
+      and (open.size == 1) == rest.is_empty()
+      and finishes(rest, open[..open.size - 1], items, groups + 1, tree)
+  }
+}
+
+spec fn is_sound(piece: Piece) -> Bool {
+  match piece {
+    :open(kind) => is_unbroken(kind)
+    :item(item) => can_write_item(item)
+    :close => true
+  }
+}
+
+spec fn spelling(piece: Piece) -> [u8] {
+  claim result.size > 0 and result[0] == if piece is :close { ')' } else { '(' }
+
+  match piece {
+    :open(kind) => ['('] + escaped(kind)
+    :item(item) => ['('] + escaped(item.kind) + [' '] + escaped(item.text) + [')']
+    :close => [')']
+  }
+}
+
+spec fn gap_before(rest: [Piece]) -> [u8] {
+  if rest.is_empty() { ['\n'] } else if rest[0] is :close { [] } else { [' '] }
+}
+
+spec fn line_of(pieces: [Piece]) -> [u8] {
+  claim if pieces.size > 0 { result.size > 0 and result[0] == spelling(pieces[0])[0] }
+
+  first = pieces.first() else return []
+  spelling(first) + gap_before(pieces[1..]) + line_of(pieces[1..])
+}
+
+spec fn lines_of(rows: [Row]) -> [u8] { rows.flat_map(row => line_of(row.pieces)) }
+
+spec fn spells_by(text: [u8], plan: Plan, trees: [Tree]) -> Bool {
+  text == lines_of(plan.rows)
+    and plan.rows.size == trees.size
+    and every at in 0..trees.size { plan.rows[at].builds(trees[at]) }
+}
+
+// Whether the piece is at this position, and can't be taken for the start of a longer one.
+spec fn has_piece(text: [u8], at: Int, piece: Piece) -> Bool {
+  end = at + spelling(piece).size
+  is_sound(piece)
+    and appears_at(text, spelling(piece), at)
+    and if piece is :open(_) {
+      text.get(end) == ')' or (text.get(end) == ' ' and text.get(end + 1) == '(')
+    }
+}
+
+// Whether the pieces are at this position, with no blank after their line.
+spec fn has_line(text: [u8], at: Int, pieces: [Piece]) -> Bool {
+  end = at + line_of(pieces).size
+  appears_at(text, line_of(pieces), at) and (end == text.size or not blanks.has(text[end]))
+}
+
+// A line begins with its first piece, and after the blanks that follow, it has the others.
+spec fn steps_on(text: [u8], at: Int, pieces: [Piece]) -> Bool {
+  if pieces.size > 0
+      and has_line(text, at, pieces)
+      and is_sound(pieces[0])
+      and (pieces.size > 1 or pieces[0] is not :open(_)) {
+    end = at + spelling(pieces[0]).size
+    next = end + gap_before(pieces[1..]).size
+    has_piece(text, at, pieces[0])
+      and text.skip(end, blanks) == next
+      and has_line(text, next, pieces[1..])
+      and next + line_of(pieces[1..]).size == at + line_of(pieces).size
+  }
+}
+
+proof fn line_steps_on(text: [u8], at: Int, pieces: [Piece]) { claim steps_on(text, at, pieces) }
