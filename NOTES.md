@@ -1,6 +1,9 @@
 # Notes
 
 ## Open questions about the spec
+- **May one text have kinds in column 4 for some sentences, and in column 5 for others?** Each kind
+  is to go in the column that it came from, but no read of such a text would give back all the links
+  (rule 9). So here writing it is refused. To merge them anyway, write them apart and join the texts.
 - **Which fault is first, if a tree or a sentence is wrong both inside and as a whole?** Here it's
   the one inside, which a reader meets first. So an unclosed tree, or heads that don't make one
   tree, are only reported if nothing else in that tree or sentence is wrong.

@@ -129,8 +129,9 @@ links have now, with the kind in `extras.kind_column`. For links that have no ex
 first fault, counted from 1. For an unclosed tree, or a sentence that has no words or whose heads
 don't make one tree, that's the line where it begins. Writing refuses an item whose kind or text is
 empty, a tab or a line break in any kind or text, and extras that are damaged or are for another
-number of items. Its `WriteError` has the `sentence`, and a `reason` that names the item or group.
-Those are positions, so they count from 0.
+number of items. It also refuses sentences with different kind columns in one text. Its `WriteError`
+has the `sentence`, and a `reason` that names the item or group. Those are positions, so they count
+from 0.
 
 **JSON.** Records, extras, rules, items and groups can be saved as JSON. Read them with
 `json.decode_strict`. Plain `json.decode` skips a misspelled name, so a table whose `by_kind` is

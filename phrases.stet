@@ -208,8 +208,8 @@ pub fn read_conllu(text: Str, kind_column: KindColumn = :upos) -> List<Sentence>
 }
 
 // Writes each sentence's links with its extras around them. For links that have no extras, use
-// Sentence.bare. It fails on the same items as write_brackets, and on extras that are damaged or
-// are for another number of items.
+// Sentence.bare. It fails on the same items as write_brackets, on extras that are damaged or are
+// for another number of items, and if the sentences don't all have the same kind column.
 pub fn write_conllu(sentences: [Sentence]) -> Text fails WriteError {
   claim never panics
   claim terminates

@@ -112,15 +112,21 @@ fn is_digits(text: Str) -> Bool {
 pub fn write(sentences: [Sentence]) -> Text fails WriteError {
   var out = ""
   for at, sentence in sentences {
-    check(sentence) catch reason { fail WriteError { sentence: at, reason } }
+    check(sentence, sentences[0].extras.kind_column) catch reason {
+      fail WriteError { sentence: at, reason }
+    }
+
     write_sentence(edit out, sentence)
   }
 
   out
 }
 
-fn check(sentence: Sentence) fails WriteReason {
+fn check(sentence: Sentence, kind_column: KindColumn) fails WriteReason {
   Sentence { links, extras } = sentence
+
+  // A text is read with one kind column, so some kinds in a mixed one wouldn't read back.
+  if extras.kind_column != kind_column { fail :other_kind_column }
   if extras.words.size != links.items.size { fail :wrong_extras_count }
   check_items(links.items)
   if extras.words.find_where(word => not is_sound(word)) is some(at) { fail :damaged_word(at) }

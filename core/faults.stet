@@ -54,6 +54,7 @@ pub type WriteReason =
   | empty_item(Size)
   | break_in_item(Size)
   | break_in_group(Size)
+  | other_kind_column
   | wrong_extras_count
   | damaged_word(Size)
   | damaged_lines_after
@@ -68,6 +69,7 @@ WriteReason is Shown {
       :empty_item(item) => "item {item} has an empty kind or text"
       :break_in_item(item) => "item {item} has a tab or a line break in its kind or text"
       :break_in_group(group) => "group {group} has a tab or a line break in its kind"
+      :other_kind_column => "its kinds aren't in the same column as the first sentence's"
       :wrong_extras_count => "the extras are for another number of items"
       :damaged_word(item) => "the extras of item {item} wouldn't read back"
       :damaged_lines_after => "the extras' lines after the last item wouldn't read back"

@@ -121,8 +121,9 @@ test "extras go around the heads, texts and kinds that the links have now" {
 
 test "without extras, the other columns are underscores" {
   links = links_of([none])
-  expect phrases.write_conllu([Sentence.bare(links), Sentence.bare(links, :xpos)])
-    == tabbed("1|word 0|_|k0|_|_|0|_|_|_\n\n1|word 0|_|_|k0|_|0|_|_|_\n\n")
+  expect phrases.write_conllu([Sentence.bare(links)]) == tabbed("1|word 0|_|k0|_|_|0|_|_|_\n\n")
+  expect phrases.write_conllu([Sentence.bare(links, :xpos)])
+    == tabbed("1|word 0|_|_|k0|_|0|_|_|_\n\n")
 }
 
 test "every small tree of links reads back" {
@@ -134,6 +135,12 @@ test "every small tree of links reads back" {
 fn write_fault(sentences: [Sentence]) -> (Size, WriteReason)? {
   _ = phrases.write_conllu(sentences) catch e { return (e.sentence, e.reason) }
   none
+}
+
+test "sentences whose kinds are in different columns are refused, since no read gives them all" {
+  (by_upos, by_xpos) = (Sentence.bare(links_of([none])), Sentence.bare(links_of([none]), :xpos))
+  expect write_fault([by_upos, by_upos, by_xpos]) == (2, :other_kind_column)
+  expect write_fault([by_xpos, by_upos]) == (1, :other_kind_column)
 }
 
 test "extras for another number of items are refused" {

@@ -57,6 +57,7 @@ test write_message {
   :empty_item(2)       => "sentence 7: item 2 has an empty kind or text"
   :break_in_item(2)    => "sentence 7: item 2 has a tab or a line break in its kind or text"
   :break_in_group(2)   => "sentence 7: group 2 has a tab or a line break in its kind"
+  :other_kind_column   => "sentence 7: its kinds aren't in the same column as the first sentence's"
   :wrong_extras_count  => "sentence 7: the extras are for another number of items"
   :damaged_word(2)     => "sentence 7: the extras of item 2 wouldn't read back"
   :damaged_lines_after => "sentence 7: the extras' lines after the last item wouldn't read back"
