@@ -1,9 +1,13 @@
 // Reads and writes links in CoNLL-U, which has a line of ten columns for each word.
 
 import ./extras { Extras, KindColumn, Sentence, WordExtras }
-import ./faults { ReadError, ReadReason, WriteError, WriteReason, check_items, has_break }
+import ./faults {
+  ReadError, ReadReason, WriteError, WriteReason, can_write_item, check_items, has_break, is_filled,
+}
 import ./item { Item }
 import ./links { Links }
+
+part conllu_spec
 
 pub fn read(text: Str, kind_column: KindColumn) -> List<Sentence> fails ReadError {
   // Str.lines would drop a byte order mark, and then the first line wouldn't be written back.
@@ -90,6 +94,8 @@ fn is_blank(line: Str) -> Bool { line.bytes.all(byte => byte == ' ' or byte == '
 
 // Whether this is one sound line that's a comment, a range or an empty node.
 fn is_extra_line(line: Str) -> Bool {
+  claim result == is_aside(line)
+
   if line.has('\n') or line.has('\r') { return false }
   if line.get(0) == '#' { return true }
 
@@ -110,8 +116,17 @@ fn is_digits(text: Str) -> Bool {
 }
 
 pub fn write(sentences: [Sentence]) -> Text fails WriteError {
+  claim succeeds
+    == every sentence in sentences { can_write(sentence, sentences[0].extras.kind_column) }
+  claim if succeeds { result == ended(lines_of(sentences)) }
+
   var out = ""
   for at, sentence in sentences {
+    invariant out == ended(lines_of(sentences[..at]))
+    invariant every earlier in sentences[..at] {
+      can_write(earlier, sentences[0].extras.kind_column)
+    }
+
     check(sentence, sentences[0].extras.kind_column) catch reason {
       fail WriteError { sentence: at, reason }
     }
@@ -123,6 +138,8 @@ pub fn write(sentences: [Sentence]) -> Text fails WriteError {
 }
 
 fn check(sentence: Sentence, kind_column: KindColumn) fails WriteReason {
+  claim succeeds == can_write(sentence, kind_column)
+
   Sentence { links, extras } = sentence
 
   // A text is read with one kind column, so some kinds in a mixed one wouldn't read back.
@@ -134,6 +151,8 @@ fn check(sentence: Sentence, kind_column: KindColumn) fails WriteReason {
 }
 
 fn is_sound(word: WordExtras) -> Bool {
+  claim result == can_write_word(word)
+
   word.lines_before.all(line => is_extra_line(line))
     and is_column(word.lemma)
     and is_column(word.other_tag)
@@ -147,9 +166,12 @@ fn is_column(text: Str) -> Bool { not text.is_empty() and not has_break(text) }
 
 fn write_sentence(edit out: Text, sentence: Sentence) {
   proved require sentence.extras.words.size == sentence.links.items.size
+  claim out == old out + ended(lines_from(sentence, 0) + [[]])
 
   Sentence { links, extras } = sentence
   for at, word in extras.words {
+    invariant out + ended(lines_from(sentence, at)) == old out + ended(lines_from(sentence, 0))
+
     write_lines(edit out, word.lines_before)
     out.add(word_line(at + 1, extras.kind_column, links.items[at], links.heads[at], word))
     out.push('\n')
@@ -160,7 +182,11 @@ fn write_sentence(edit out: Text, sentence: Sentence) {
 }
 
 fn write_lines(edit out: Text, lines: [Text]) {
-  for line in lines {
+  claim out == old out + ended(as_bytes(lines))
+
+  for at, line in lines {
+    invariant out == old out + ended(as_bytes(lines[..at]))
+
     out.add(line)
     out.push('\n')
   }
@@ -173,12 +199,23 @@ fn word_line(
   head: Size?,
   word: WordExtras,
 ) -> Text {
-  tags = match kind_column {
-    :upos => "{item.kind}\t{word.other_tag}"
-    :xpos => "{word.other_tag}\t{item.kind}"
-  }
+  claim result == columns_of(number, kind_column, item, head, word).join("\t")
 
-  head_number = if head is some(at) { at + 1 } else { 0 }
-  "{number}\t{item.text}\t{word.lemma}\t{tags}\t{word.features}"
-    + "\t{head_number}\t{word.label}\t{word.enhanced}\t{word.misc}"
+  id = "{number}"
+  head_id = "{if head is some(at) { at + 1 } else { 0 }}"
+  columns: List<Str> = [
+    id,
+    item.text,
+    word.lemma,
+    if kind_column == :upos { item.kind } else { word.other_tag },
+    if kind_column == :upos { word.other_tag } else { item.kind },
+    word.features,
+    head_id,
+    word.label,
+    word.enhanced,
+    word.misc,
+  ]
+
+  prove columns.map(column => column.bytes) == columns_of(number, kind_column, item, head, word)
+  columns.join("\t")
 }

@@ -1,0 +1,95 @@
+// What CoNLL-U is, for the claims about reading and writing it.
+
+part of conllu
+
+// A word's ten columns.
+spec fn columns_of(
+  number: Int,
+  kind_column: KindColumn,
+  item: Item,
+  head: Size?,
+  word: WordExtras,
+) -> [[u8]] {
+  [
+    signed_decimal(number),
+    item.text.bytes,
+    word.lemma.bytes,
+    if kind_column == :upos { item.kind.bytes } else { word.other_tag.bytes },
+    if kind_column == :upos { word.other_tag.bytes } else { item.kind.bytes },
+    word.features.bytes,
+    signed_decimal(if head is some(at) { at + 1 } else { 0 }),
+    word.label.bytes,
+    word.enhanced.bytes,
+    word.misc.bytes,
+  ]
+}
+
+// The lines of a sentence's words from a position on, with the other lines around them.
+spec fn lines_from(sentence: Sentence, at: Int) -> [[u8]] {
+  decreases sentence.links.items.size - at
+
+  if not 0 <= at < min(sentence.links.items.size, sentence.extras.words.size) {
+    return as_bytes(sentence.extras.lines_after)
+  }
+
+  as_bytes(sentence.extras.words[at].lines_before)
+    + [line_at(sentence, at)]
+    + lines_from(sentence, at + 1)
+}
+
+spec fn as_bytes(lines: [Text]) -> [[u8]] { lines.map(line => line.bytes) }
+
+spec fn line_at(sentence: Sentence, at: Int) -> [u8] {
+  require 0 <= at < min(sentence.links.items.size, sentence.extras.words.size)
+
+  Sentence { links, extras } = sentence
+  columns_of(at + 1, extras.kind_column, links.items[at], links.heads[at], extras.words[at])
+    .join("\t")
+}
+
+// Each sentence has a blank line after it.
+pub spec fn lines_of(sentences: [Sentence]) -> [[u8]] {
+  sentences.flat_map(sentence => lines_from(sentence, 0) + [[]])
+}
+
+pub spec fn ended(lines: [[u8]]) -> [u8] { lines.flat_map(line => line + ['\n']) }
+
+pub spec fn can_write(sentence: Sentence, kind_column: KindColumn) -> Bool {
+  Sentence { links, extras } = sentence
+  extras.kind_column == kind_column
+    and extras.words.size == links.items.size
+    and (every item in links.items { can_write_item(item) })
+    and (every word in extras.words { can_write_word(word) })
+    and every line in extras.lines_after { is_aside(line) }
+}
+
+spec fn can_write_word(word: WordExtras) -> Bool {
+  (every line in word.lines_before { is_aside(line) })
+    and is_filled(word.lemma)
+    and is_filled(word.other_tag)
+    and is_filled(word.features)
+    and is_filled(word.label)
+    and is_filled(word.enhanced)
+    and is_filled(word.misc)
+}
+
+// A comment, a range or an empty node.
+spec fn is_aside(line: [u8]) -> Bool {
+  not line.has('\n')
+    and not line.has('\r')
+    and (line.get(0) == '#' or {
+      id = line.cut('\t').0
+      (has_two_numbers(id, '-') or has_two_numbers(id, '.'))
+        and line.parts('\t').size == 10
+        and every column in line.parts('\t') { column.size > 0 }
+    })
+}
+
+spec fn has_two_numbers(id: [u8], sign: u8) -> Bool {
+  (first, rest) = id.cut(sign)
+  rest is some(second) and is_number(first) and is_number(second)
+}
+
+spec fn is_number(text: [u8]) -> Bool {
+  text.size > 0 and every byte in text { '0' <= byte <= '9' }
+}
