@@ -2,7 +2,7 @@
 
 import ./core/grouping { have_same_ranges }
 import ./core/lifting
-import ./phrases { Links, Rules, Tree }
+import ./phrases { KindColumn, Links, Rules, Sentence, Tree }
 
 // Groups that are turned into links, and back with the record, are exactly what they were.
 pub proof fn groups_come_back(tree: Tree, rules: Rules) {
@@ -68,4 +68,13 @@ pub proof fn links_outlast_edits(
 // Whatever is written in brackets reads back as the same trees.
 pub proof fn brackets_read_back(trees: List<Tree>) {
   claim if phrases.write_brackets(trees) returns text { phrases.read_brackets(text) == trees }
+}
+
+// Whatever is written in CoNLL-U reads back, with its kind column, as the same links and extras.
+pub proof fn conllu_reads_back(sentences: List<Sentence>, kind_column: KindColumn) {
+  require if sentences.first() is some(first) { first.extras.kind_column == kind_column }
+
+  claim if phrases.write_conllu(sentences) returns text {
+    phrases.read_conllu(text, kind_column) == sentences
+  }
 }

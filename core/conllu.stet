@@ -5,16 +5,49 @@ import ./faults {
   ReadError, ReadReason, WriteError, WriteReason, can_write_item, check_items, has_break, is_filled,
 }
 import ./item { Item }
-import ./links { Links }
+import ./links { Links, has_one_root, heads_decide_the_rest, is_ranked }
 
-part conllu_spec
+part conllu_spec, proofs/conllu
 
 pub fn read(text: Str, kind_column: KindColumn) -> List<Sentence> fails ReadError {
-  // Str.lines would drop a byte order mark, and then the first line wouldn't be written back.
-  lines = text.split('\n').list().map(line => line.trim_suffix("\r"))
+  claim every expected: List<Sentence> {
+    if can_write_all(expected, kind_column) and text == ended(lines_of(expected)) {
+      succeeds and result == expected
+    }
+  } by {
+    if can_write_all(expected, kind_column) { written_lines_split(expected, kind_column) }
+  }
+
+  read_lines(split_lines(text), kind_column)
+}
+
+// Str.lines would drop a byte order mark, and then the first line wouldn't be written back.
+fn split_lines(text: Str) -> List<Str> {
+  claim result.size == lines_in(text).size and has_lines(result, 0, lines_in(text))
+
+  text.split('\n').list().map(line => line.trim_suffix("\r"))
+}
+
+fn read_lines(lines: [Str], kind_column: KindColumn) -> List<Sentence> fails ReadError {
+  claim every expected: List<Sentence> {
+    if are_written(lines, expected, kind_column) { succeeds and result == expected }
+  }
 
   var sentences = List<Sentence>(), at: Size = 0
   while at < lines.size {
+    invariant at <= lines.size
+    invariant every expected: List<Sentence> {
+      if are_written(lines, expected, kind_column) {
+        sentences.is_prefix_of(expected) and is_between(at, expected, sentences.size)
+      }
+    }
+
+    prove every expected: List<Sentence> {
+      if are_written(lines, expected, kind_column) { goes_on(lines, at, expected, sentences.size) }
+    } by {
+      blank_lines_separate(lines, at, expected, sentences.size, kind_column)
+    }
+
     if is_blank(lines[at]) {
       at += 1
       continue
@@ -38,10 +71,34 @@ fn read_sentence(lines: [Str], edit at: Size, kind_column: KindColumn) -> Senten
   proved require at <= lines.size
   claim at <= lines.size
   claim if succeeds { old at < at }
+  claim every expected: Sentence {
+    if can_write(expected, kind_column)
+        and has_lines(lines, old at, lines_from(expected, 0) + [[]]) {
+      succeeds and result == expected and at == old at + lines_from(expected, 0).size
+    }
+  }
 
   var items = List<Item>(), heads = List<Size?>(), words = List<WordExtras>()
   var extra_lines = read_extra_lines(lines, edit at)
   while at < lines.size and not is_blank(lines[at]) {
+    invariant heads.size == items.size, words.size == items.size
+    invariant are_asides(lines, at - extra_lines.size, extra_lines)
+    invariant every expected: Sentence {
+      if can_write(expected, kind_column)
+          and has_lines(lines, old at, lines_from(expected, 0) + [[]]) {
+        begins(expected, items, heads, words)
+          and has_lines(lines, at - extra_lines.size, lines_from(expected, items.size) + [[]])
+          and at - extra_lines.size + lines_from(expected, items.size).size
+            == old at + lines_from(expected, 0).size
+      }
+    }
+
+    prove every expected: Sentence {
+      comes_next(lines, at - extra_lines.size, extra_lines, expected, items.size)
+    } by {
+      asides_end_alike(lines, at - extra_lines.size, extra_lines, expected, items.size)
+    }
+
     (item, head, word) = read_word(lines[at], items.size + 1, kind_column, extra_lines)
     items.push(item)
     heads.push(head)
@@ -50,12 +107,40 @@ fn read_sentence(lines: [Str], edit at: Size, kind_column: KindColumn) -> Senten
     extra_lines = read_extra_lines(lines, edit at)
   }
 
+  prove every expected: Sentence {
+    comes_next(lines, at - extra_lines.size, extra_lines, expected, items.size)
+  } by {
+    asides_end_alike(lines, at - extra_lines.size, extra_lines, expected, items.size)
+  }
+
+  prove every expected: Sentence {
+    if can_write(expected, kind_column)
+        and has_lines(lines, old at, lines_from(expected, 0) + [[]]) {
+      items == expected.links.items
+        and heads == expected.links.heads
+        and heads[expected.links.root] is none
+        and has_one_root(heads)
+        and is_ranked(heads, expected.links.depths)
+    }
+  }
+
   if items.is_empty() { fail :no_words }
   links = Links.new(items, heads) catch error { fail :not_a_tree(error) }
+  prove every expected: Sentence {
+    if links.items == expected.links.items and links.heads == expected.links.heads {
+      links == expected.links
+    }
+  } by {
+    heads_decide_the_rest(links, expected.links)
+  }
+
   Sentence { links, extras: Extras { kind_column, words, lines_after: extra_lines } }
 }
 
 fn read_extra_lines(lines: [Str], edit at: Size) -> List<Text> {
+  proved require at <= lines.size
+  claim at == old at + result.size and are_asides(lines, old at, result)
+
   var found = List<Text>()
   while at < lines.size and is_extra_line(lines[at]) {
     found.push(lines[at])
@@ -71,6 +156,19 @@ fn read_word(
   kind_column: KindColumn,
   take lines_before: List<Text>,
 ) -> (Item, Size?, WordExtras) fails ReadReason {
+  claim every expected: Sentence {
+    if can_write(expected, kind_column)
+        and 0 < number <= expected.links.items.size
+        and not line.has('\r')
+        and old lines_before == expected.extras.words[number - 1].lines_before
+        and line.bytes.parts('\t') == columns_at(expected, number - 1) {
+      succeeds
+        and result.0 == expected.links.items[number - 1]
+        and result.1 == expected.links.heads[number - 1]
+        and result.2 == expected.extras.words[number - 1]
+    }
+  }
+
   if line.has('\r') { fail :stray_return }
   columns = line.split('\t').list()
   [id, text, lemma, upos, xpos, features, head, label, enhanced, misc] =
@@ -85,12 +183,25 @@ fn read_word(
 
 // Returns the head's position. One that's too large for a Size is still past the last word.
 fn read_head(column: Str) -> Size? fails ReadReason {
+  claim every head: Size? {
+    if head != Size.largest() and column == signed_decimal(head_number(head)) {
+      succeeds and result == head
+    }
+  } by {
+    decimal_back(head_number(head))
+    numbers_are_digits(head_number(head))
+  }
+
   number = column.bytes.parse_size_clamped() else fail :bad_head
   if column.size > 1 and column[0] == '0' { fail :bad_head }
   if number == 0 { none } else { number - 1 }
 }
 
-fn is_blank(line: Str) -> Bool { line.bytes.all(byte => byte == ' ' or byte == '\t') }
+fn is_blank(line: Str) -> Bool {
+  claim result == is_spaces(line)
+
+  line.bytes.all(byte => byte == ' ' or byte == '\t')
+}
 
 // Whether this is one sound line that's a comment, a range or an empty node.
 fn is_extra_line(line: Str) -> Bool {

@@ -2,6 +2,13 @@
 
 part of conllu
 
+// A text's lines, without their ends.
+pub spec fn lines_in(text: [u8]) -> [[u8]] { text.parts('\n').map(line => without_return(line)) }
+
+spec fn without_return(line: [u8]) -> [u8] {
+  if line.last() == '\r' { line[..line.size - 1] } else { line }
+}
+
 // A word's ten columns.
 spec fn columns_of(
   number: Int,
@@ -17,11 +24,15 @@ spec fn columns_of(
     if kind_column == :upos { item.kind.bytes } else { word.other_tag.bytes },
     if kind_column == :upos { word.other_tag.bytes } else { item.kind.bytes },
     word.features.bytes,
-    signed_decimal(if head is some(at) { at + 1 } else { 0 }),
+    signed_decimal(head_number(head)),
     word.label.bytes,
     word.enhanced.bytes,
     word.misc.bytes,
   ]
+}
+
+spec fn head_number(head: Size?) -> Int {
+  if head is some(at) { at + 1 } else { 0 }
 }
 
 // The lines of a sentence's words from a position on, with the other lines around them.
@@ -33,18 +44,17 @@ spec fn lines_from(sentence: Sentence, at: Int) -> [[u8]] {
   }
 
   as_bytes(sentence.extras.words[at].lines_before)
-    + [line_at(sentence, at)]
+    + [columns_at(sentence, at).join("\t")]
     + lines_from(sentence, at + 1)
 }
 
 spec fn as_bytes(lines: [Text]) -> [[u8]] { lines.map(line => line.bytes) }
 
-spec fn line_at(sentence: Sentence, at: Int) -> [u8] {
+spec fn columns_at(sentence: Sentence, at: Int) -> [[u8]] {
   require 0 <= at < min(sentence.links.items.size, sentence.extras.words.size)
 
   Sentence { links, extras } = sentence
   columns_of(at + 1, extras.kind_column, links.items[at], links.heads[at], extras.words[at])
-    .join("\t")
 }
 
 // Each sentence has a blank line after it.
@@ -54,13 +64,17 @@ pub spec fn lines_of(sentences: [Sentence]) -> [[u8]] {
 
 pub spec fn ended(lines: [[u8]]) -> [u8] { lines.flat_map(line => line + ['\n']) }
 
-pub spec fn can_write(sentence: Sentence, kind_column: KindColumn) -> Bool {
+spec fn can_write(sentence: Sentence, kind_column: KindColumn) -> Bool {
   Sentence { links, extras } = sentence
   extras.kind_column == kind_column
     and extras.words.size == links.items.size
     and (every item in links.items { can_write_item(item) })
     and (every word in extras.words { can_write_word(word) })
     and every line in extras.lines_after { is_aside(line) }
+}
+
+pub spec fn can_write_all(sentences: [Sentence], kind_column: KindColumn) -> Bool {
+  every sentence in sentences { can_write(sentence, kind_column) }
 }
 
 spec fn can_write_word(word: WordExtras) -> Bool {
@@ -73,10 +87,15 @@ spec fn can_write_word(word: WordExtras) -> Bool {
     and is_filled(word.misc)
 }
 
+spec fn is_one_line(line: [u8]) -> Bool { not line.has('\n') and not line.has('\r') }
+
+spec fn is_spaces(line: [u8]) -> Bool {
+  every byte in line { byte == ' ' or byte == '\t' }
+}
+
 // A comment, a range or an empty node.
 spec fn is_aside(line: [u8]) -> Bool {
-  not line.has('\n')
-    and not line.has('\r')
+  is_one_line(line)
     and (line.get(0) == '#' or {
       id = line.cut('\t').0
       (has_two_numbers(id, '-') or has_two_numbers(id, '.'))

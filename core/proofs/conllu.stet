@@ -1,0 +1,217 @@
+// Why written lines read back.
+
+part of conllu
+
+spec fn has_lines(lines: [Str], at: Int, expected: [[u8]]) -> Bool {
+  0 <= at
+    and at + expected.size <= lines.size
+    and every k in 0..expected.size { lines[at + k] == expected[k] }
+}
+
+// Whether these are the sentence's first items, heads and words.
+spec fn begins(sentence: Sentence, items: [Item], heads: [Size?], words: [WordExtras]) -> Bool {
+  items.is_prefix_of(sentence.links.items)
+    and heads.is_prefix_of(sentence.links.heads)
+    and words.is_prefix_of(sentence.extras.words)
+}
+
+// Whether these are all the comments, ranges and empty nodes from a position on.
+spec fn are_asides(lines: [Str], from: Int, found: [Text]) -> Bool {
+  end = from + found.size
+  0 <= from
+    and end <= lines.size
+    and (every k, line in found { line == lines[from + k] and is_aside(line) })
+    and (end == lines.size or not is_aside(lines[end]))
+}
+
+proof fn joined_columns_split(columns: [[u8]]) {
+  require columns.size > 0, every column in columns { is_filled(column) }
+  decreases columns.size
+
+  claim columns.join("\t").parts('\t') == columns
+  claim is_one_line(columns.join("\t"))
+
+  if columns.size > 1 {
+    joined_columns_split(columns[..columns.size - 1])
+    parts_join(columns[..columns.size - 1].join("\t"), '\t', columns[columns.size - 1])
+  }
+}
+
+proof fn numbers_are_digits(number: Int) {
+  require number >= 0
+  claim is_number(signed_decimal(number))
+}
+
+// A word's line has its columns, and can't be taken for any other kind of line.
+proof fn word_line_is_plain(sentence: Sentence, at: Int) {
+  require can_write(sentence, sentence.extras.kind_column), 0 <= at < sentence.links.items.size
+
+  spec line = columns_at(sentence, at).join("\t")
+  spec columns = columns_at(sentence, at)
+  claim line.parts('\t') == columns
+  claim is_one_line(line) and not is_aside(line) and not is_spaces(line)
+
+  numbers_are_digits(at + 1)
+  numbers_are_digits(head_number(sentence.links.heads[at]))
+  joined_columns_split(columns)
+  prove line.cut('\t').0 == signed_decimal(at + 1)
+  prove line[0] == signed_decimal(at + 1)[0]
+}
+
+// What follows the other lines that are found where the sentence's word should be.
+spec fn comes_next(lines: [Str], from: Int, found: [Text], sentence: Sentence, at: Int) -> Bool {
+  next = from + found.size
+  if can_write(sentence, sentence.extras.kind_column)
+      and 0 <= at <= sentence.links.items.size
+      and has_lines(lines, from, lines_from(sentence, at) + [[]])
+      and are_asides(lines, from, found) {
+    next < lines.size
+      and if at == sentence.links.items.size {
+        found == sentence.extras.lines_after
+          and lines[next].size == 0
+          and lines_from(sentence, at).size == found.size
+      } else {
+        found == sentence.extras.words[at].lines_before
+          and not is_spaces(lines[next])
+          and not lines[next].has('\r')
+          and lines[next].bytes.parts('\t') == columns_at(sentence, at)
+          and has_lines(lines, next + 1, lines_from(sentence, at + 1) + [[]])
+          and lines_from(sentence, at).size == found.size + 1 + lines_from(sentence, at + 1).size
+      }
+  }
+}
+
+proof fn asides_end_alike(lines: [Str], from: Int, found: [Text], sentence: Sentence, at: Int) {
+  claim comes_next(lines, from, found, sentence, at)
+
+  if can_write(sentence, sentence.extras.kind_column)
+      and 0 <= at <= sentence.links.items.size
+      and has_lines(lines, from, lines_from(sentence, at) + [[]])
+      and are_asides(lines, from, found) {
+    spec is_last = at == sentence.links.items.size
+    spec asides = if is_last {
+      sentence.extras.lines_after
+    } else {
+      sentence.extras.words[at].lines_before
+    }
+
+    if not is_last { word_line_is_plain(sentence, at) }
+    prove every k in 0..asides.size { lines[from + k] == asides[k] and is_aside(lines[from + k]) }
+    prove lines[from + asides.size]
+      == if is_last { [] } else { columns_at(sentence, at).join("\t") }
+    prove found.size == asides.size
+  }
+}
+
+proof fn first_line_is_not_blank(sentence: Sentence) {
+  require can_write(sentence, sentence.extras.kind_column)
+  claim lines_from(sentence, 0).size > 0 and not is_spaces(lines_from(sentence, 0)[0])
+
+  word_line_is_plain(sentence, 0)
+}
+
+spec fn are_written(lines: [Str], sentences: [Sentence], kind_column: KindColumn) -> Bool {
+  can_write_all(sentences, kind_column)
+    and lines.size == lines_of(sentences).size + 1
+    and has_lines(lines, 0, lines_of(sentences) + [[]])
+}
+
+// Whether the position is after this many sentences, and at or before the start of the next one.
+spec fn is_between(at: Int, sentences: [Sentence], count: Int) -> Bool {
+  0 <= count <= sentences.size and {
+    next = lines_of(sentences[..count]).size
+    next <= lines_of(sentences).size
+      and (at == next
+        or (count > 0 and at == next - 1)
+        or (count == sentences.size and at == next + 1))
+  }
+}
+
+// Between sentences there's a blank line, or else the next sentence begins.
+spec fn goes_on(lines: [Str], at: Int, sentences: [Sentence], count: Int) -> Bool {
+  if 0 <= at < lines.size and is_between(at, sentences, count) {
+    if is_spaces(lines[at]) {
+      is_between(at + 1, sentences, count)
+    } else {
+      count < sentences.size
+        and has_lines(lines, at, lines_from(sentences[count], 0) + [[]])
+        and is_between(at + lines_from(sentences[count], 0).size, sentences, count + 1)
+    }
+  }
+}
+
+proof fn blank_lines_separate(
+  lines: [Str],
+  at: Int,
+  sentences: [Sentence],
+  count: Int,
+  kind_column: KindColumn,
+) {
+  require are_written(lines, sentences, kind_column)
+  claim goes_on(lines, at, sentences, count)
+
+  if 0 < count <= sentences.size {
+    lines_around(sentences, count - 1)
+    prove lines[lines_of(sentences[..count]).size - 1].size == 0
+  }
+
+  if 0 <= count < sentences.size {
+    lines_around(sentences, count)
+    first_line_is_not_blank(sentences[count])
+    prove has_lines(
+      lines,
+      lines_of(sentences[..count]).size,
+      lines_from(sentences[count], 0) + [[]],
+    )
+  }
+}
+
+proof fn lines_around(sentences: [Sentence], at: Int) {
+  require 0 <= at < sentences.size
+  claim lines_of(sentences[..at + 1])
+    == lines_of(sentences[..at]) + lines_from(sentences[at], 0) + [[]]
+  claim lines_of(sentences) == lines_of(sentences[..at + 1]) + lines_of(sentences[at + 1..])
+}
+
+proof fn sentence_has_no_breaks(sentence: Sentence, at: Int) {
+  require can_write(sentence, sentence.extras.kind_column), 0 <= at <= sentence.links.items.size
+  decreases sentence.links.items.size - at
+  claim every line in lines_from(sentence, at) { is_one_line(line) }
+
+  if at < sentence.links.items.size {
+    word_line_is_plain(sentence, at)
+    sentence_has_no_breaks(sentence, at + 1)
+  }
+}
+
+proof fn sentences_have_no_breaks(sentences: [Sentence], kind_column: KindColumn) {
+  require can_write_all(sentences, kind_column)
+  decreases sentences.size
+  claim every line in lines_of(sentences) { is_one_line(line) }
+
+  if sentences.last() is some(last) {
+    sentences_have_no_breaks(sentences[..sentences.size - 1], kind_column)
+    sentence_has_no_breaks(last, 0)
+    lines_around(sentences, sentences.size - 1)
+  }
+}
+
+proof fn ended_lines_split(lines: [[u8]]) {
+  require every line in lines { is_one_line(line) }
+  decreases lines.size
+  claim ended(lines).parts('\n') == lines + [[]]
+
+  if lines.size > 0 {
+    ended_lines_split(lines[1..])
+    prove ended(lines) == lines[0] + ['\n'] + ended(lines[1..])
+    parts_join(lines[0], '\n', ended(lines[1..]))
+  }
+}
+
+proof fn written_lines_split(sentences: [Sentence], kind_column: KindColumn) {
+  require can_write_all(sentences, kind_column)
+  claim lines_in(ended(lines_of(sentences))) == lines_of(sentences) + [[]]
+
+  sentences_have_no_breaks(sentences, kind_column)
+  ended_lines_split(lines_of(sentences))
+}
