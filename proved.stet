@@ -1,5 +1,7 @@
 // The laws about two calls. This file is only here for its proofs, and users can't import it.
 
+import ./core/conllu { lines_in, without_blanks }
+import ./core/faults { is_unbroken }
 import ./core/grouping { have_same_ranges }
 import ./core/lifting
 import ./phrases { KindColumn, Links, Rules, Sentence, Tree }
@@ -76,5 +78,34 @@ pub proof fn conllu_reads_back(sentences: List<Sentence>, kind_column: KindColum
 
   claim if phrases.write_conllu(sentences) returns text {
     phrases.read_conllu(text, kind_column) == sentences
+  }
+}
+
+// CoNLL-U that's read can be written again, and has the same lines, apart from blank ones.
+pub proof fn conllu_comes_back(text: Text, kind_column: KindColumn) {
+  claim if phrases.read_conllu(text, kind_column) returns sentences {
+    without_blanks(lines_in(phrases.write_conllu(sentences))) == without_blanks(lines_in(text))
+  }
+
+  if phrases.read_conllu(text, kind_column) returns sentences {
+    conllu.written_lines_split(sentences, kind_column)
+  }
+}
+
+// A sentence's links come back from groups and brackets with their record, so its lines do too.
+// Brackets can hold whatever CoNLL-U can, unless group_kinds adds a tab or a line break.
+pub proof fn links_come_back_from_brackets(
+  text: Text,
+  kind_column: KindColumn,
+  at: Size,
+  group_kinds: Map<Text, Text>,
+) {
+  require every _, kind in group_kinds { is_unbroken(kind) }
+
+  claim if phrases.read_conllu(text, kind_column) returns sentences
+      and at < sentences.size
+      and phrases.to_tree(sentences[at].links, group_kinds) returns (tree, record) {
+    phrases.restore_links(phrases.read_brackets(phrases.write_brackets([tree]))[0], record)
+      == sentences[at].links
   }
 }

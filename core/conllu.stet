@@ -2,7 +2,8 @@
 
 import ./extras { Extras, KindColumn, Sentence, WordExtras }
 import ./faults {
-  ReadError, ReadReason, WriteError, WriteReason, can_write_item, check_items, has_break, is_filled,
+  ReadError, ReadReason, WriteError, WriteReason, can_write_item, check_items, has_break,
+  is_unbroken, is_filled,
 }
 import ./item { Item }
 import ./links { Links, has_one_root, heads_decide_the_rest, is_ranked }
@@ -18,24 +19,38 @@ pub fn read(text: Str, kind_column: KindColumn) -> List<Sentence> fails ReadErro
     if can_write_all(expected, kind_column) { written_lines_split(expected, kind_column) }
   }
 
+  // Nothing is lost, and all that's read can be written.
+  claim if succeeds {
+    can_write_all(result, kind_column)
+      and without_blanks(lines_of(result)) == without_blanks(lines_in(text))
+  }
+
   read_lines(split_lines(text), kind_column)
 }
 
 // Str.lines would drop a byte order mark, and then the first line wouldn't be written back.
 fn split_lines(text: Str) -> List<Str> {
-  claim result.size == lines_in(text).size and has_lines(result, 0, lines_in(text))
+  claim bytes_of(result) == lines_in(text)
+  claim every line in result { not line.has('\n') }
 
   text.split('\n').list().map(line => line.trim_suffix("\r"))
 }
 
 fn read_lines(lines: [Str], kind_column: KindColumn) -> List<Sentence> fails ReadError {
+  proved require every line in lines { not line.has('\n') }
   claim every expected: List<Sentence> {
     if are_written(lines, expected, kind_column) { succeeds and result == expected }
   }
 
+  claim if succeeds {
+    can_write_all(result, kind_column)
+      and without_blanks(lines_of(result)) == without_blanks(bytes_of(lines))
+  }
+
   var sentences = List<Sentence>(), at: Size = 0
   while at < lines.size {
-    invariant at <= lines.size
+    invariant at <= lines.size, can_write_all(sentences, kind_column)
+    invariant without_blanks(lines_of(sentences)) == without_blanks(bytes_of(lines[..at]))
     invariant every expected: List<Sentence> {
       if are_written(lines, expected, kind_column) {
         sentences.is_prefix_of(expected) and is_between(at, expected, sentences.size)
@@ -59,6 +74,8 @@ fn read_lines(lines: [Str], kind_column: KindColumn) -> List<Sentence> fails Rea
       fail ReadError { line: fault + 1, reason }
     }
 
+    prove bytes_of(lines[..at]) == bytes_of(lines[..start]) + lines_from(sentence, 0)
+    prove lines_of(sentences + [sentence]) == lines_of(sentences) + lines_from(sentence, 0) + [[]]
     sentences.push(sentence)
   }
 
@@ -68,9 +85,14 @@ fn read_lines(lines: [Str], kind_column: KindColumn) -> List<Sentence> fails Rea
 // Moves to the next blank line, or to the end. If a line is at fault, it stops there.
 fn read_sentence(lines: [Str], edit at: Size, kind_column: KindColumn) -> Sentence
     fails ReadReason {
-  proved require at <= lines.size
+  proved require at <= lines.size, every line in lines { not line.has('\n') }
   claim at <= lines.size
-  claim if succeeds { old at < at }
+  claim if succeeds {
+    old at < at
+      and can_write(result, kind_column)
+      and lines_from(result, 0) == bytes_of(lines[old at..at])
+  }
+
   claim every expected: Sentence {
     if can_write(expected, kind_column)
         and has_lines(lines, old at, lines_from(expected, 0) + [[]]) {
@@ -82,7 +104,18 @@ fn read_sentence(lines: [Str], edit at: Size, kind_column: KindColumn) -> Senten
   var extra_lines = read_extra_lines(lines, edit at)
   while at < lines.size and not is_blank(lines[at]) {
     invariant heads.size == items.size, words.size == items.size
-    invariant are_asides(lines, at - extra_lines.size, extra_lines)
+    invariant old at <= at - extra_lines.size, are_asides(lines, at - extra_lines.size, extra_lines)
+    invariant every item in items { can_write_item(item) }
+    invariant every word in words { can_write_word(word) }
+
+    // Any sentence that begins with these words is written with the lines that have been read.
+    invariant every whole: Sentence {
+      if whole.extras.kind_column == kind_column and begins(whole, items, heads, words) {
+        lines_from(whole, 0)
+          == bytes_of(lines[old at..at - extra_lines.size]) + lines_from(whole, items.size)
+      }
+    }
+
     invariant every expected: Sentence {
       if can_write(expected, kind_column)
           and has_lines(lines, old at, lines_from(expected, 0) + [[]]) {
@@ -99,7 +132,11 @@ fn read_sentence(lines: [Str], edit at: Size, kind_column: KindColumn) -> Senten
       asides_end_alike(lines, at - extra_lines.size, extra_lines, expected, items.size)
     }
 
+    spec from = at - extra_lines.size
+    prove as_bytes(extra_lines) == bytes_of(lines[from..at])
     (item, head, word) = read_word(lines[at], items.size + 1, kind_column, extra_lines)
+    prove bytes_of(lines[old at..at + 1])
+      == bytes_of(lines[old at..from]) + as_bytes(word.lines_before) + [lines[at].bytes]
     items.push(item)
     heads.push(head)
     words.push(word)
@@ -156,6 +193,17 @@ fn read_word(
   kind_column: KindColumn,
   take lines_before: List<Text>,
 ) -> (Item, Size?, WordExtras) fails ReadReason {
+  proved require not line.has('\n'), every before in lines_before { is_aside(before) }
+  claim if succeeds {
+    can_write_item(result.0)
+      and can_write_word(result.2)
+      and result.2.lines_before == old lines_before
+  }
+
+  claim if succeeds and head_number(result.1) < Size.largest() {
+    line == columns_of(number, kind_column, result.0, result.1, result.2).join("\t")
+  }
+
   claim every expected: Sentence {
     if can_write(expected, kind_column)
         and 0 < number <= expected.links.items.size
@@ -178,11 +226,24 @@ fn read_word(
 
   (kind, other_tag) = if kind_column == :upos { (upos, xpos) } else { (xpos, upos) }
   word = WordExtras { lines_before, lemma, other_tag, features, label, enhanced, misc }
-  (Item { kind, text }, read_head(head), word)
+  (item, position) = (Item { kind, text }, read_head(head))
+  prove if head_number(position) < Size.largest() {
+    line.bytes.parts('\t') == columns_of(number, kind_column, item, position, word)
+  }
+
+  proof parts_rejoin(line.bytes, line.bytes.parts('\t'), "\t")
+  proof columns_are_unbroken(line.bytes)
+  (item, position, word)
 }
 
 // Returns the head's position. One that's too large for a Size is still past the last word.
 fn read_head(column: Str) -> Size? fails ReadReason {
+  claim if succeeds and head_number(result) < Size.largest() {
+    column == signed_decimal(head_number(result))
+  } by {
+    one_decimal(column.bytes)
+  }
+
   claim every head: Size? {
     if head != Size.largest() and column == signed_decimal(head_number(head)) {
       succeeds and result == head

@@ -9,6 +9,8 @@ spec fn without_return(line: [u8]) -> [u8] {
   if line.last() == '\r' { line[..line.size - 1] } else { line }
 }
 
+pub spec fn without_blanks(lines: [[u8]]) -> [[u8]] { lines.filter(line => not is_spaces(line)) }
+
 // A word's ten columns.
 spec fn columns_of(
   number: Int,

@@ -2,6 +2,8 @@
 
 part of conllu
 
+spec fn bytes_of(lines: [Str]) -> [[u8]] { lines.map(line => line.bytes) }
+
 spec fn has_lines(lines: [Str], at: Int, expected: [[u8]]) -> Bool {
   0 <= at
     and at + expected.size <= lines.size
@@ -35,6 +37,11 @@ proof fn joined_columns_split(columns: [[u8]]) {
     joined_columns_split(columns[..columns.size - 1])
     parts_join(columns[..columns.size - 1].join("\t"), '\t', columns[columns.size - 1])
   }
+}
+
+proof fn columns_are_unbroken(line: [u8]) {
+  require is_one_line(line)
+  claim every column in line.parts('\t') { is_unbroken(column) }
 }
 
 proof fn numbers_are_digits(number: Int) {
@@ -208,7 +215,7 @@ proof fn ended_lines_split(lines: [[u8]]) {
   }
 }
 
-proof fn written_lines_split(sentences: [Sentence], kind_column: KindColumn) {
+pub proof fn written_lines_split(sentences: [Sentence], kind_column: KindColumn) {
   require can_write_all(sentences, kind_column)
   claim lines_in(ended(lines_of(sentences))) == lines_of(sentences) + [[]]
 
