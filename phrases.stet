@@ -194,6 +194,10 @@ pub fn read_brackets(text: Str) -> List<Tree> fails ReadError {
 pub fn write_brackets(trees: [Tree]) -> Text fails WriteError {
   claim never panics
   claim terminates
+  claim succeeds == every each in trees { brackets.can_write(each) }
+  claim if fails WriteError { sentence, reason } {
+    sentence < trees.size and brackets.describes(reason, trees[sentence])
+  }
 
   brackets.write(trees)
 }
@@ -213,6 +217,13 @@ pub fn read_conllu(text: Str, kind_column: KindColumn = :upos) -> List<Sentence>
 pub fn write_conllu(sentences: [Sentence]) -> Text fails WriteError {
   claim never panics
   claim terminates
+  claim succeeds
+    == (sentences.is_empty() or conllu.can_write_all(sentences, sentences[0].extras.kind_column))
+  claim if succeeds { result == conllu.ended(conllu.lines_of(sentences)) }
+  claim if fails WriteError { sentence, reason } {
+    sentence < sentences.size
+      and conllu.describes(reason, sentences[sentence], sentences[0].extras.kind_column)
+  }
 
   conllu.write(sentences)
 }

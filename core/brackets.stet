@@ -23,6 +23,14 @@ pub spec fn can_write(tree: Tree) -> Bool {
     and every group in tree.groups { is_unbroken(group.kind) }
 }
 
+// Whether what the reason says is true of this tree.
+pub spec fn describes(reason: WriteReason, tree: Tree) -> Bool {
+  match reason {
+    :break_in_group(at) => at < tree.groups.size and not is_unbroken(tree.groups[at].kind)
+    else => reason.describes_item(tree.items)
+  }
+}
+
 // Whether the text has a line for each tree, whose pieces build that tree.
 pub spec fn spells(text: [u8], trees: [Tree]) -> Bool {
   any plan: Plan { spells_by(text, plan, trees) }
@@ -161,6 +169,9 @@ fn read_piece(text: Str, edit at: Size) -> Piece fails ReadReason {
 pub fn write(trees: [Tree]) -> Text fails WriteError {
   claim succeeds == every tree in trees { can_write(tree) }
   claim if succeeds { spells(result, trees) }
+  claim if fails WriteError(error) {
+    error.sentence < trees.size and describes(error.reason, trees[error.sentence])
+  }
 
   spec var plan = Plan { rows: [] }
   var out = ""
@@ -179,6 +190,7 @@ pub fn write(trees: [Tree]) -> Text fails WriteError {
 
 fn check(tree: Tree) fails WriteReason {
   claim succeeds == can_write(tree)
+  claim if fails WriteReason(reason) { describes(reason, tree) }
 
   check_items(tree.items)
   if tree.groups.find_where(group => has_break(group.kind)) is some(at) { fail :break_in_group(at) }

@@ -289,7 +289,12 @@ fn is_digits(text: Str) -> Bool {
 
 pub fn write(sentences: [Sentence]) -> Text fails WriteError {
   claim succeeds
-    == every sentence in sentences { can_write(sentence, sentences[0].extras.kind_column) }
+    == (sentences.is_empty() or can_write_all(sentences, sentences[0].extras.kind_column))
+  claim if fails WriteError(error) {
+    error.sentence < sentences.size
+      and describes(error.reason, sentences[error.sentence], sentences[0].extras.kind_column)
+  }
+
   claim if succeeds { result == ended(lines_of(sentences)) }
 
   var out = ""
@@ -311,6 +316,7 @@ pub fn write(sentences: [Sentence]) -> Text fails WriteError {
 
 fn check(sentence: Sentence, kind_column: KindColumn) fails WriteReason {
   claim succeeds == can_write(sentence, kind_column)
+  claim if fails WriteReason(reason) { describes(reason, sentence, kind_column) }
 
   Sentence { links, extras } = sentence
 

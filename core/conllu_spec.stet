@@ -89,6 +89,18 @@ spec fn can_write_word(word: WordExtras) -> Bool {
     and is_filled(word.misc)
 }
 
+// Whether what the reason says is true of this sentence, in a text with this kind column.
+pub spec fn describes(reason: WriteReason, sentence: Sentence, kind_column: KindColumn) -> Bool {
+  Sentence { links, extras } = sentence
+  match reason {
+    :other_kind_column => extras.kind_column != kind_column
+    :wrong_extras_count => extras.words.size != links.items.size
+    :damaged_word(at) => at < extras.words.size and not can_write_word(extras.words[at])
+    :damaged_lines_after => any line in extras.lines_after { not is_aside(line) }
+    else => reason.describes_item(links.items)
+  }
+}
+
 spec fn is_one_line(line: [u8]) -> Bool { not line.has('\n') and not line.has('\r') }
 
 spec fn is_spaces(line: [u8]) -> Bool {

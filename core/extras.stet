@@ -29,6 +29,9 @@ pub data Sentence { links: Links, extras: Extras }
 
 // Makes a sentence that has no other lines, and _ in each column that the links don't fill.
 pub fn Sentence.bare(take links: Links, kind_column: KindColumn = :upos) -> Sentence {
+  claim terminates
+  claim result.links == old links and result.extras.kind_column == kind_column
+
   word = WordExtras {
     lines_before: [],
     lemma: "_",

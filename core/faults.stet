@@ -86,6 +86,16 @@ pub spec fn is_filled(text: [u8]) -> Bool { text.size > 0 and is_unbroken(text) 
 
 pub spec fn can_write_item(item: Item) -> Bool { is_filled(item.kind) and is_filled(item.text) }
 
+// Whether the reason names an item, and what it says of that item is true.
+pub spec fn WriteReason.describes_item(self, items: [Item]) -> Bool {
+  match self {
+    :empty_item(at) => at < items.size and (items[at].kind.size == 0 or items[at].text.size == 0)
+    :break_in_item(at) =>
+      at < items.size and not (is_unbroken(items[at].kind) and is_unbroken(items[at].text))
+    else => false
+  }
+}
+
 pub fn has_break(text: Str) -> Bool {
   claim result == not is_unbroken(text)
 
@@ -94,6 +104,7 @@ pub fn has_break(text: Str) -> Bool {
 
 pub fn check_items(items: [Item]) fails WriteReason {
   claim succeeds == every item in items { can_write_item(item) }
+  claim if fails WriteReason(reason) { reason.describes_item(items) }
 
   for at, item in items {
     if item.kind.is_empty() or item.text.is_empty() { fail :empty_item(at) }
