@@ -93,7 +93,6 @@ fn read_tree(text: Str, edit at: Size) -> Tree fails ReadReason {
     invariant old at <= at <= text.size
     invariant can_close(open, items.size, groups)
     invariant if open.is_empty() { items.is_empty() }
-    invariant done >= 0
     invariant every row: Row {
       every tree: Tree {
         if row.builds(tree) and has_line(text, old at, row.pieces) {
@@ -109,8 +108,6 @@ fn read_tree(text: Str, edit at: Size) -> Tree fails ReadReason {
 
     prove every row: Row {
       if done < row.pieces.size { steps_on(text, at, row.pieces[done..]) }
-    } by {
-      if done < row.pieces.size { line_steps_on(text, at, row.pieces[done..]) }
     }
 
     match take read_piece(text, edit at) {
@@ -177,7 +174,6 @@ pub fn write(trees: [Tree]) -> Text fails WriteError {
   var out = ""
   for sentence, tree in trees {
     invariant spells_by(out, plan, trees[..sentence])
-    invariant every earlier in trees[..sentence] { can_write(earlier) }
 
     check(tree) catch reason { fail WriteError { sentence, reason } }
     pieces = pieces_of(tree)

@@ -133,7 +133,6 @@ fn read_sentence(lines: [Str], edit at: Size, kind_column: KindColumn) -> Senten
     }
 
     spec from = at - extra_lines.size
-    prove as_bytes(extra_lines) == bytes_of(lines[from..at])
     (item, head, word) = read_word(lines[at], items.size + 1, kind_column, extra_lines)
     prove bytes_of(lines[old at..at + 1])
       == bytes_of(lines[old at..from]) + as_bytes(word.lines_before) + [lines[at].bytes]
@@ -147,6 +146,7 @@ fn read_sentence(lines: [Str], edit at: Size, kind_column: KindColumn) -> Senten
   prove every expected: Sentence {
     comes_next(lines, at - extra_lines.size, extra_lines, expected, items.size)
   } by {
+    // As in the loop. Here it shows that a written sentence has no more words.
     asides_end_alike(lines, at - extra_lines.size, extra_lines, expected, items.size)
   }
 
@@ -231,7 +231,6 @@ fn read_word(
     line.bytes.parts('\t') == columns_of(number, kind_column, item, position, word)
   }
 
-  proof parts_rejoin(line.bytes, line.bytes.parts('\t'), "\t")
   proof columns_are_unbroken(line.bytes)
   (item, position, word)
 }
@@ -248,9 +247,6 @@ fn read_head(column: Str) -> Size? fails ReadReason {
     if head != Size.largest() and column == signed_decimal(head_number(head)) {
       succeeds and result == head
     }
-  } by {
-    decimal_back(head_number(head))
-    numbers_are_digits(head_number(head))
   }
 
   number = column.bytes.parse_size_clamped() else fail :bad_head
@@ -299,6 +295,7 @@ pub fn write(sentences: [Sentence]) -> Text fails WriteError {
 
   var out = ""
   for at, sentence in sentences {
+    // The sentences so far have been written in full.
     invariant out == ended(lines_of(sentences[..at]))
     invariant every earlier in sentences[..at] {
       can_write(earlier, sentences[0].extras.kind_column)
@@ -362,9 +359,7 @@ fn write_sentence(edit out: Text, sentence: Sentence) {
 fn write_lines(edit out: Text, lines: [Text]) {
   claim out == old out + ended(as_bytes(lines))
 
-  for at, line in lines {
-    invariant out == old out + ended(as_bytes(lines[..at]))
-
+  for line in lines {
     out.add(line)
     out.push('\n')
   }
@@ -394,6 +389,5 @@ fn word_line(
     word.misc,
   ]
 
-  prove columns.map(column => column.bytes) == columns_of(number, kind_column, item, head, word)
   columns.join("\t")
 }

@@ -67,7 +67,6 @@ pub fn write_word(edit out: Text, word: Str) {
 
   var from: Size = 0
   for at in 0..word.size {
-    invariant from <= at, word.is_boundary(from)
     invariant out + word.bytes[from..at] + escaped(word.bytes[at..]) == old out + escaped(word)
 
     needs_escape = if word[at] == '\\' {

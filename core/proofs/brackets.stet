@@ -119,5 +119,3 @@ spec fn steps_on(text: [u8], at: Int, pieces: [Piece]) -> Bool {
       and next + line_of(pieces[1..]).size == at + line_of(pieces).size
   }
 }
-
-proof fn line_steps_on(text: [u8], at: Int, pieces: [Piece]) { claim steps_on(text, at, pieces) }

@@ -33,10 +33,7 @@ proof fn joined_columns_split(columns: [[u8]]) {
   claim columns.join("\t").parts('\t') == columns
   claim is_one_line(columns.join("\t"))
 
-  if columns.size > 1 {
-    joined_columns_split(columns[..columns.size - 1])
-    parts_join(columns[..columns.size - 1].join("\t"), '\t', columns[columns.size - 1])
-  }
+  if columns.size > 1 { joined_columns_split(columns[..columns.size - 1]) }
 }
 
 proof fn columns_are_unbroken(line: [u8]) {
@@ -59,7 +56,6 @@ proof fn word_line_is_plain(sentence: Sentence, at: Int) {
   claim is_one_line(line) and not is_aside(line) and not is_spaces(line)
 
   numbers_are_digits(at + 1)
-  numbers_are_digits(head_number(sentence.links.heads[at]))
   joined_columns_split(columns)
   prove line.cut('\t').0 == signed_decimal(at + 1)
   prove line[0] == signed_decimal(at + 1)[0]
@@ -157,19 +153,9 @@ proof fn blank_lines_separate(
   require are_written(lines, sentences, kind_column)
   claim goes_on(lines, at, sentences, count)
 
-  if 0 < count <= sentences.size {
-    lines_around(sentences, count - 1)
-    prove lines[lines_of(sentences[..count]).size - 1].size == 0
-  }
-
   if 0 <= count < sentences.size {
     lines_around(sentences, count)
     first_line_is_not_blank(sentences[count])
-    prove has_lines(
-      lines,
-      lines_of(sentences[..count]).size,
-      lines_from(sentences[count], 0) + [[]],
-    )
   }
 }
 
@@ -185,10 +171,7 @@ proof fn sentence_has_no_breaks(sentence: Sentence, at: Int) {
   decreases sentence.links.items.size - at
   claim every line in lines_from(sentence, at) { is_one_line(line) }
 
-  if at < sentence.links.items.size {
-    word_line_is_plain(sentence, at)
-    sentence_has_no_breaks(sentence, at + 1)
-  }
+  if at < sentence.links.items.size { sentence_has_no_breaks(sentence, at + 1) }
 }
 
 proof fn sentences_have_no_breaks(sentences: [Sentence], kind_column: KindColumn) {
@@ -199,7 +182,6 @@ proof fn sentences_have_no_breaks(sentences: [Sentence], kind_column: KindColumn
   if sentences.last() is some(last) {
     sentences_have_no_breaks(sentences[..sentences.size - 1], kind_column)
     sentence_has_no_breaks(last, 0)
-    lines_around(sentences, sentences.size - 1)
   }
 }
 
@@ -211,7 +193,6 @@ proof fn ended_lines_split(lines: [[u8]]) {
   if lines.size > 0 {
     ended_lines_split(lines[1..])
     prove ended(lines) == lines[0] + ['\n'] + ended(lines[1..])
-    parts_join(lines[0], '\n', ended(lines[1..]))
   }
 }
 

@@ -34,10 +34,6 @@ proof fn word_reads_back(text: [u8], at: Int, word: [u8]) {
 
   if word.size > 0 and has_word(text, at, word) {
     next = at + escaped(word).size - escaped(word[1..]).size
-    prove has_word(text, next, word[1..])
-    prove if word.size > 1 { text[next] == escaped(word[1..])[0] }
-    prove text[at] == escaped(word)[0] and text[next - 1] == word[0]
-    prove next == at + width(text, at)
     word_reads_back(text, next, word[1..])
   }
 }
