@@ -138,8 +138,9 @@ from 0.
 misspelled would link every group by its `fallback`.
 
 **Costs.** Nothing recurses, so no tree is too deep, and a conversion takes O(n log n) time in its
-items and groups. All four conversions of a million items take a second or two together. Two things
-can take longer:
+items and groups. All four conversions of a million items take a second or two together. Reading and
+writing take time in proportion to the text, and a million words go through both forms and back in a
+second or two. Two things can take longer:
 - `Tree.group` copies all that its children hold, so building a tree with it takes its size times
   its depth. That's about 20 ms for a chain 1,000 groups deep, and several seconds for one of
   16,000. Build deep trees with `Tree.new`.
@@ -156,8 +157,8 @@ For all inputs, as long as memory doesn't run out and std, such as its sort, doe
 - `Tree.group` puts its children's items side by side, in order, keeps their groups around the same
   items, and adds one group of the given kind around them all. It only fails if there are no
   children. `Tree.item`, `root`, `children`, `kind` and `dependents` give what they say.
-- All six calls keep the items as they were, in order.
-- The six calls, the constructors, the methods and printing a tree always end. None of them panics,
+- The six conversions keep the items as they were, in order.
+- All ten calls, the constructors, the methods and printing a tree always end. None of them panics,
   unless you pass `children`, `kind` or `leading_child` a position that isn't in the tree.
 - The child that the rules pick, by the group's kind and its children's, leads its group, and every
   other child's leader is linked to that one's. All of a group's other items descend from its
@@ -171,6 +172,14 @@ For all inputs, as long as memory doesn't run out and std, such as its sort, doe
 - Converting either way, or lifting, and then going back with the record gives exactly the original.
   If texts or kinds were changed in between, the same groups or links come back with the changed
   items (proved.stet).
+- Whatever is written in brackets reads back as the same trees. Whatever is written in CoNLL-U reads
+  back, with the same kind column, as the same links and extras.
+- CoNLL-U that's read can always be written again, and then has the same lines, apart from blank
+  lines and line ends. Its links also come back from groups and brackets with their record, unless
+  your Map gives a kind with a tab or a line break, which can't be written.
+- Each column of CoNLL-U is written where it belongs, and each other line in its place.
+- Writing only fails for the reasons listed under Faults, and what a `WriteError` says of the
+  sentence is true.
 
 ## What's checked on every call
 The calls that undo refuse a wrong record by checking their own answer. It's proved that those
@@ -183,11 +192,17 @@ checks let through no other answers than these:
 
 ## What's only tested
 What's printed, JSON and its field names, the errors' messages, and which fault is named when an
-input has several. The conversions are also compared with slow, plain models, on every tree of up to
-8 items and groups, every tree of links on up to 6 items, and larger generated ones. Printing is
-compared on the same trees of groups. test/importer.sh checks that a program that says
-`must not panic` can add the package and make each call.
+input has several. So are the `_` columns of `Sentence.bare`, and the reading of text that the
+package wouldn't write: that bad brackets are refused, that other padding and CRLF are accepted, and
+the line and reason in a `ReadError`. Brackets are tried on every short text, and CoNLL-U on many
+one-character changes to a sample.
+
+The conversions are also compared with slow, plain models, on every tree of up to 8 items and
+groups, every tree of links on up to 6 items, and larger generated ones. Printing is compared on the
+same trees of groups. test/importer.sh checks that a program that says `must not panic` can add the
+package and make each call.
 
 The costs in time and memory aren't proved. test/scale.stet converts sequences of 200,000 items, and
-converts and prints trees that are 200,000 groups deep. It fails if one takes far more CPU time than
-a hundred small ones of the same shape.
+converts, prints, reads and writes trees that are 200,000 groups deep. It also reads and writes
+40,000 sentences of 25 words in each form. It fails if one takes far more CPU time than a hundred
+small ones of the same shape.

@@ -1,7 +1,8 @@
 // Converts between nested groups over a sequence and trees of direct links between its items.
 //
 // to_links and to_tree each return a record of what the other form can't hold, and restore_tree and
-// restore_links use it to give back the original exactly. README.md has an example.
+// restore_links use it to give back the original exactly. Trees can be read and written in
+// brackets, and links in CoNLL-U. README.md has examples.
 
 pub module
 
