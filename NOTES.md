@@ -3,7 +3,8 @@
 ## Open questions about the spec
 - **May one text have kinds in column 4 for some sentences, and in column 5 for others?** Each kind
   is to go in the column that it came from, but no read of such a text would give back all the links
-  (rule 9). So here writing it is refused. To merge them anyway, write them apart and join the texts.
+  (rule 9). So here writing it is refused. To merge them anyway, write them apart and join the
+  texts.
 - **Which fault is first, if a tree or a sentence is wrong both inside and as a whole?** Here it's
   the one inside, which a reader meets first. So an unclosed tree, or heads that don't make one
   tree, are only reported if nothing else in that tree or sentence is wrong.
@@ -22,7 +23,8 @@
 6. Groups turned into links, and back with the record, are exactly the groups that I had.
 7. Links turned into groups, and back with the record, are exactly the links that I had.
 8. A record is refused unless what I'd get back, with the same leaders, converts to that record.
-9. Whatever is written, in brackets or CoNLL-U, reads back as exactly the trees or links that I wrote.
+9. Whatever is written, in brackets or CoNLL-U, reads back as exactly the trees or links that I
+   wrote.
 10. CoNLL-U that I read and write again with its extras comes back line for line, apart from blank
     lines and line ends, even if I took it to groups, brackets and back with its record in between.
 11. No text, tree, links or extras make reading or writing panic.
@@ -49,7 +51,8 @@ Converting:
 Reading and writing:
 - A line break is a line feed or a carriage return, and lines are counted by line feeds. Other
   characters, such as a no-break space or U+2028, are ordinary text.
-- In brackets, a fault inside a tree is on the line of the first bracket or text that can't be there.
+- In brackets, a fault inside a tree is on the line of the first bracket or text that can't be
+  there.
 - In CoNLL-U, a line of only spaces and tabs is blank.
 - In CoNLL-U, a carriage return is refused unless it ends a line, since it couldn't be written back.
 - A word's number and its head are plain digits. `02` and `+2` are refused at their own line, since
