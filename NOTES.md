@@ -1,18 +1,13 @@
 # Notes
 
 ## Open questions about the spec
-- **May one text have kinds in column 4 for some sentences, and in column 5 for others?** Each kind
-  is to go in the column that it came from, but no read of such a text would give back all the links
-  (rule 9). So here writing it is refused. To merge them anyway, write them apart and join the
-  texts.
-- **Which fault is first, if a tree or a sentence is wrong both inside and as a whole?** Here it's
-  the one inside, which a reader meets first. So an unclosed tree, or heads that don't make one
-  tree, are only reported if nothing else in that tree or sentence is wrong.
-- **May a text begin with a byte order mark?** The ticket is silent. Here it's refused at line 1, in
-  both forms, since CoNLL-U that lost one wouldn't come back line for line.
-- **How closely are ranges and empty nodes checked?** The ticket only says that they aren't items.
-  Here they need ten columns, none empty, as a word does. Their numbers aren't compared with the
-  words'.
+- **How is an item written in brackets if its text really is `-LRB-`, or has that in it?** Older
+  CoNLL-U has such words. Written as it is, it would read back as `(`, against rules 9 and 10, and
+  refusing it would break rule 10. `-LRB(` has the same trouble, since `-LRB-LRB-` reads as `(LRB-`.
+  So here two backslashes break up a spelling that isn't meant: those texts are written `-\\LRB-`
+  and `-\\LRB-LRB-`, and likewise with `RRB`. The price is that `-\\LRB-` in a file no longer reads
+  as `-\LRB-`, but the package never wrote that text that way. One backslash wouldn't do: `\-LRB-`
+  is a treebank's `\(`, and `-\LRB-` and `-LRB\-` are how other texts are already written.
 
 ## Rules that must always hold
 1. My items come out as they went in, in the same order.
@@ -28,6 +23,10 @@
 10. CoNLL-U that I read and write again with its extras comes back line for line, apart from blank
     lines and line ends, even if I took it to groups, brackets and back with its record in between.
 11. No text, tree, links or extras make reading or writing panic.
+12. A treebank's `-LRB-` and `-RRB-` words reach my CoNLL-U as round brackets, and are spelled the
+    treebank's way again when I write brackets.
+13. Those spellings never apply to a kind. The tag `-LRB-` stays `-LRB-`, and a round bracket in a
+    kind has a backslash.
 
 ## Other rules
 Converting:
@@ -51,6 +50,13 @@ Converting:
 Reading and writing:
 - A line break is a line feed or a carriage return, and lines are counted by line feeds. Other
   characters, such as a no-break space or U+2028, are ordinary text.
+- A text that begins with a byte order mark is refused at line 1, in both forms, and the reason
+  names the mark. A mark anywhere else is an ordinary character.
+- If a tree or a sentence is wrong both inside and as a whole, the fault inside is the one that's
+  reported. So an unclosed tree, or heads that don't make one tree, are only reported if nothing
+  else in that tree or sentence is wrong.
+- In brackets, a backslash before a text's round bracket is doubled, as it is in a kind. So the text
+  `\(` is written `\\-LRB-`, though `\-LRB-` reads as that too.
 - In brackets, a fault inside a tree is on the line of the first bracket or text that can't be
   there.
 - In CoNLL-U, a line of only spaces and tabs is blank.
@@ -59,4 +65,8 @@ Reading and writing:
   they'd be written back as `2`. A head that's too large, by however much, is no such word.
 - Comments, ranges and empty nodes may come anywhere in a sentence, and belong to that sentence. So
   comments that have a blank line after them are a sentence with no words.
+- Ranges and empty nodes need ten columns, none empty, as a word does. Their numbers aren't compared
+  with the words'.
+- One text can't have kinds in column 4 for some sentences and in column 5 for others, since no read
+  would give back all the links (rule 9). To merge them anyway, write them apart and join the texts.
 - Extras are refused unless they'd read back as themselves, even where the links still would.
