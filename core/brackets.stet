@@ -2,8 +2,8 @@
 
 import ./escaping { ends_word, escaped, has_word, read_word, write_word }
 import ./faults {
-  ReadError, ReadReason, WriteError, WriteReason, can_write_item, check_items, has_break,
-  is_unbroken,
+  ReadError, ReadReason, WriteError, WriteReason, can_write_item, check_items, check_start,
+  has_break, is_unbroken,
 }
 import ./item { Item }
 import ./tree { Group, Tree, are_nested }
@@ -41,6 +41,7 @@ pub fn read(text: Str) -> List<Tree> fails ReadError {
     if spells(text, expected) { succeeds and result == expected }
   }
 
+  check_start(text)
   var trees = List<Tree>(), at: Size = text.bytes.skip(0, blanks)
   while at < text.size {
     invariant every plan: Plan {

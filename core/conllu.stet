@@ -2,8 +2,8 @@
 
 import ./extras { Extras, KindColumn, Sentence, WordExtras }
 import ./faults {
-  ReadError, ReadReason, WriteError, WriteReason, can_write_item, check_items, has_break,
-  is_unbroken, is_filled,
+  ReadError, ReadReason, WriteError, WriteReason, can_write_item, check_items, check_start,
+  has_break, is_unbroken, is_filled,
 }
 import ./item { Item }
 import ./links { Links, has_one_root, heads_decide_the_rest, is_ranked }
@@ -25,10 +25,10 @@ pub fn read(text: Str, kind_column: KindColumn) -> List<Sentence> fails ReadErro
       and without_blanks(lines_of(result)) == without_blanks(lines_in(text))
   }
 
+  check_start(text)
   read_lines(split_lines(text), kind_column)
 }
 
-// Str.lines would drop a byte order mark, and then the first line wouldn't be written back.
 fn split_lines(text: Str) -> List<Str> {
   claim bytes_of(result) == lines_in(text)
   claim every line in result { not line.has('\n') }

@@ -7,6 +7,8 @@ import ./links { LinksError }
 pub data ReadError { line: Int, reason: ReadReason }
 
 pub type ReadReason =
+  // In either form.
+  | byte_order_mark
   // In brackets.
   | unclosed_tree
   | stray_bracket
@@ -30,6 +32,7 @@ ReadError is Shown {
 ReadReason is Shown {
   fn text(self) -> Text {
     match self {
+      :byte_order_mark => "the text begins with a byte order mark, so save it without one"
       :unclosed_tree => "the tree that begins here is never closed"
       :stray_bracket => "this bracket closes nothing"
       :stray_text => "a text needs brackets and a kind of its own"
@@ -44,6 +47,11 @@ ReadReason is Shown {
       :not_a_tree(error) => "the heads don't make one tree: {error} (item 0 is word 1)"
     }
   }
+}
+
+// CoNLL-U that lost a byte order mark wouldn't come back line for line, so neither form skips one.
+pub fn check_start(text: Str) fails ReadError {
+  if text.starts_with("\u{feff}") { fail ReadError { line: 1, reason: :byte_order_mark } }
 }
 
 // sentence is a position in the list that was to be written.

@@ -71,8 +71,14 @@ test fault {
   "(N a) (N b)"           => none
 }
 
-test "a byte order mark is refused" {
-  expect phrases.read_brackets("\u{feff}(N a)") fails ReadError { line: 1, reason: :stray_text }
+test "a byte order mark at the start is refused by name, whatever follows" {
+  text = "\u{feff}" + each("(N a)", "", "\n(N a)", "(N a b)")
+  expect phrases.read_brackets(text) fails ReadError { line: 1, reason: :byte_order_mark }
+}
+
+test "a byte order mark elsewhere is an ordinary character" {
+  expect fault("\u{feff}(N a)") == (2, :stray_text)
+  expect unescaped("\u{feff}a") == "\u{feff}a"
 }
 
 test "each tree is written on one line" {

@@ -86,8 +86,13 @@ test fault_with {
   "= 1\n", "= 1\n\n"                       => (1, :no_words)
   "= 1\n", "= 1\n1-2|ab\n"                 => (2, :column_count(2))
   "= 1\n", "= 1\n0.1|a||_|_|_|_|_|_|_\n"   => (2, :empty_column(3))
-  "# sent", "\u{feff}# sent"               => (1, :column_count(1))
+  "# sent", "\u{feff}# sent"               => (1, :byte_order_mark)
+  "1|a", "\u{feff}1|a"                     => (2, :wrong_number(1))
   "2|dog", "#|a comment\n2|dog"            => none
+}
+
+test "a byte order mark at the start is refused by name, whatever follows" {
+  expect fault("\u{feff}" + each(to_the_sea, "", "\n" + dog_bites, "a\rb")) == (1, :byte_order_mark)
 }
 
 test "lines are counted through earlier sentences, and the first fault is the one that's named" {

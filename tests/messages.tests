@@ -32,6 +32,7 @@ test "a conversion says why it failed" {
 fn read_message(reason: ReadReason) -> Text { "{ReadError { line: 7, reason }}" }
 
 test read_message {
+  :byte_order_mark => "line 7: the text begins with a byte order mark, so save it without one"
   :unclosed_tree   => "line 7: the tree that begins here is never closed"
   :stray_bracket   => "line 7: this bracket closes nothing"
   :stray_text      => "line 7: a text needs brackets and a kind of its own"
