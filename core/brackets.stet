@@ -149,14 +149,14 @@ fn read_piece(text: Str, edit at: Size) -> Piece fails ReadReason {
 
   if text[at] != '(' { fail :stray_text }
   at = text.bytes.skip(at + 1, blanks)
-  kind = read_word(text, edit at)
+  kind = read_word(text, edit at, :kind)
 
   // Only an item has a second word.
   next = text.bytes.skip(at, blanks)
   if next == text.size or ends_word.has(text[next]) { return :open(kind) }
 
   at = next
-  item = Item { kind, text: read_word(text, edit at) }
+  item = Item { kind, text: read_word(text, edit at, :text) }
   at = text.bytes.skip(at, blanks)
   if at == text.size { fail :unclosed_tree }
   if text[at] != ')' { fail :overfull_item }
@@ -252,13 +252,13 @@ fn write_piece(edit out: Text, piece: Piece) {
   match piece {
     :open(kind) => {
       out.push('(')
-      write_word(edit out, kind)
+      write_word(edit out, kind, :kind)
     }
     :item(item) => {
       out.push('(')
-      write_word(edit out, item.kind)
+      write_word(edit out, item.kind, :kind)
       out.push(' ')
-      write_word(edit out, item.text)
+      write_word(edit out, item.text, :text)
       out.push(')')
     }
     :close => out.push(')')

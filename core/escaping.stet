@@ -4,70 +4,110 @@ import ./faults { is_unbroken }
 
 part proofs/escaping
 
+// Only an item's text spells round brackets as a treebank does.
+pub type Role = kind | text
+
 pub const ends_word = ascii_set("() \t\r\n")
 
 // A backslash before one of these stands for it. Any other backslash is itself.
 const escapable = ascii_set("() \\")
 
-// Brackets and spaces get a backslash. So does a backslash that's last, or is before one of the
-// four.
-pub spec fn escaped(word: [u8]) -> [u8] {
+pub spec fn escaped(word: [u8], role: Role) -> [u8] {
   claim result.size >= word.size
 
-  first = word.first() else return []
+  if word.is_empty() { [] } else { first_escaped(word, role) + escaped(word[1..], role) }
+}
+
+// Spaces and a kind's brackets get a backslash. So does a backslash that's last, or is before one
+// of the four. In a text, two backslashes follow a hyphen that would be read as part of a bracket.
+spec fn first_escaped(word: [u8], role: Role) -> [u8] {
+  require word.size > 0
+
+  first = word[0]
+  if role == :text {
+    if first == '(' { return ['-', 'L', 'R', 'B', '-'] }
+    if first == ')' { return ['-', 'R', 'R', 'B', '-'] }
+    if first == '-' and has_letters(word, 1) and word.size > 4 and word[4] is '-' | '(' | ')' {
+      return ['-', '\\', '\\']
+    }
+  }
+
   is_escaped = first is '(' | ')' | ' '
     or (first == '\\' and (word.size == 1 or word[1] is '(' | ')' | ' ' | '\\'))
-  (if is_escaped { ['\\', first] } else { [first] }) + escaped(word[1..])
+  if is_escaped { ['\\', first] } else { [first] }
+}
+
+// Whether LRB or RRB is at this position.
+spec fn has_letters(text: [u8], at: Int) -> Bool {
+  (text.get(at) == 'L' or text.get(at) == 'R')
+    and text.get(at + 1) == 'R'
+    and text.get(at + 2) == 'B'
 }
 
 // Whether the word is at this position, with a blank or a bracket after it.
-pub spec fn has_word(text: [u8], at: Int, word: [u8]) -> Bool {
-  end = at + escaped(word).size
+pub spec fn has_word(text: [u8], at: Int, word: [u8], role: Role) -> Bool {
+  end = at + escaped(word, role).size
   is_unbroken(word)
     and 0 <= at
     and end < text.size
-    and appears_at(text, escaped(word), at)
+    and appears_at(text, escaped(word, role), at)
     and ends_word.has(text[end])
 }
 
 // Reads the word at a position, which may be empty, and moves past it.
-pub fn read_word(text: Str, edit at: Size) -> Text {
+pub fn read_word(text: Str, edit at: Size, role: Role) -> Text {
   proved require text.is_boundary(at)
   claim old at <= at <= text.size
   claim every expected: Text {
-    if has_word(text, old at, expected) {
-      result == expected and at == old at + escaped(expected).size
+    if has_word(text, old at, expected, role) {
+      result == expected and at == old at + escaped(expected, role).size
     }
   } by {
-    word_reads_back(text, old at, expected)
+    word_reads_back(text, old at, expected, role)
   }
 
   // What's between from and at hasn't been added yet.
   var word = "", from = at
   while at < text.size and not ends_word.has(text[at]) {
     invariant old at <= from <= at <= text.size, text.is_boundary(from)
-    invariant word_at(text, old at) == word + text.bytes[from..at] + word_at(text, at)
-    invariant word_end(text, old at) == word_end(text, at)
+    invariant word_at(text, old at, role) == word + text.bytes[from..at] + word_at(text, at, role)
+    invariant word_end(text, old at, role) == word_end(text, at, role)
 
-    if text[at] == '\\' and at + 1 < text.size and escapable.has(text[at + 1]) {
+    if role == :text and read_spelling(text.bytes[at..]) is some((char, size)) {
       word.add(text[from..at])
-      at += 1
+      word.push(char)
+      at += size
       from = at
+    } else if text[at] == '\\' and at + 1 < text.size and escapable.has(text[at + 1]) {
+      word.add(text[from..at])
+      from = at + 1
+      at += 2
+    } else {
+      at += 1
     }
-
-    at += 1
   }
 
   word.add(text[from..at])
   word
 }
 
-pub fn write_word(edit out: Text, word: Str) {
-  claim out == old out + escaped(word)
+// If this part of a text begins with a spelling, the character that it stands for, and its size.
+fn read_spelling(rest: [u8]) -> (Ascii, Size)? {
+  match rest {
+    ['-', 'L', 'R', 'B', '-', ..] => ('(', 5)
+    ['-', 'R', 'R', 'B', '-', ..] => (')', 5)
+    ['-', '\\', '\\', 'L' | 'R', 'R', 'B', '-', ..] => ('-', 3)
+    else => none
+  }
+}
+
+pub fn write_word(edit out: Text, word: Str, role: Role) {
+  claim out == old out + escaped(word, role)
 
   var from: Size = 0
   for at in 0..word.size {
-    invariant out + word.bytes[from..at] + escaped(word.bytes[at..]) == old out + escaped(word)
+    invariant out + word.bytes[from..at] + escaped(word.bytes[at..], role)
+      == old out + escaped(word, role)
 
     needs_escape = if word[at] == '\\' {
       at + 1 == word.size or escapable.has(word[at + 1])
@@ -75,7 +115,11 @@ pub fn write_word(edit out: Text, word: Str) {
       escapable.has(word[at])
     }
 
-    if needs_escape {
+    if role == :text and spelling_of_first(word.bytes[at..]) is some(spelling) {
+      out.add(word[from..at])
+      out.add(spelling)
+      from = at + 1
+    } else if needs_escape {
       out.add(word[from..at])
       out.push('\\')
       from = at
@@ -83,4 +127,16 @@ pub fn write_word(edit out: Text, word: Str) {
   }
 
   out.add(word[from..])
+}
+
+// How this part of a text has its first character spelled, if it isn't as a kind's would be.
+fn spelling_of_first(rest: [u8]) -> Str? {
+  match rest {
+    ['(', ..] => "-LRB-"
+    [')', ..] => "-RRB-"
+    // Written plainly, this hyphen would be read as the start of a bracket. It takes two
+    // backslashes to say that it isn't, since one would stand for itself.
+    ['-', 'L' | 'R', 'R', 'B', '-' | '(' | ')', ..] => `-\\`
+    else => none
+  }
 }

@@ -91,10 +91,10 @@ fn awkward(second: Str) -> Tree {
   Tree.group("A B", [":)", second, `1\/2`, `a\`].map(text => Tree.item("N", text)))
 }
 
-test "brackets and spaces are escaped, and a backslash only if it has to be" {
-  text = `(A\ B (N :\)) (N 100\ 000) (N 1\/2) (N a\\))` + "\n"
+test "brackets are spelled, spaces are escaped, and a backslash only if it has to be" {
+  text = `(A\ B (N :-RRB-) (N 100\ 000) (N 1\/2) (N a\\))` + "\n"
   expect phrases.write_brackets([awkward("100 000")]) == text
-  expect phrases.read_brackets(text) == [awkward("100 000")]
+  expect phrases.read_brackets(each(text, text.replace("-RRB-", `\)`))) == [awkward("100 000")]
 }
 
 test "what brackets can't hold is refused, with its sentence and its place" {
@@ -126,7 +126,7 @@ test "what brackets can't hold is refused, with its sentence and its place" {
   }
 }
 
-// The ticket's rule for writing a kind or a text, a character at a time.
+// The rule for writing a kind, a character at a time.
 fn slowly_escaped(word: Str) -> Text {
   chars = word.char_list()
   var escaped = ""
@@ -146,9 +146,11 @@ test "every short word is escaped by the rule, and reads back" {
   for word in all_texts(["(", ")", " ", `\`, "é"], each(1..6)) {
     tree = Tree.group(word, [Tree.item(word, word)])
     escaped = slowly_escaped(word)
+    spelled = escaped.replace(`\(`, "-LRB-").replace(`\)`, "-RRB-")
     text = phrases.write_brackets([tree])
-    expect text == "({escaped} ({escaped} {escaped}))\n"
+    expect text == "({escaped} ({escaped} {spelled}))\n"
     expect phrases.read_brackets(text) == [tree]
+    expect phrases.read_brackets("({escaped} ({escaped} {escaped}))") == [tree]
   }
 }
 

@@ -64,8 +64,8 @@ spec fn spelling(piece: Piece) -> [u8] {
   claim result.size > 0 and result[0] == if piece is :close { ')' } else { '(' }
 
   match piece {
-    :open(kind) => ['('] + escaped(kind)
-    :item(item) => ['('] + escaped(item.kind) + [' '] + escaped(item.text) + [')']
+    :open(kind) => ['('] + escaped(kind, :kind)
+    :item(item) => ['('] + escaped(item.kind, :kind) + [' '] + escaped(item.text, :text) + [')']
     :close => [')']
   }
 }

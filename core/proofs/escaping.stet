@@ -2,38 +2,48 @@
 
 part of escaping
 
-// How many bytes spell the word's next one.
-spec fn width(text: [u8], at: Int) -> Int {
-  if text.get(at) == '\\' and text.get(at + 1) is some(next) and escapable.has(next) {
-    2
+// The word's next byte, and how many bytes spell it.
+spec fn next_at(text: [u8], at: Int, role: Role) -> (u8, Int) {
+  require 0 <= at < text.size
+
+  if role == :text and text[at] == '-' {
+    if has_letters(text, at + 1) and text.get(at + 4) == '-' {
+      return (if text[at + 1] == 'L' { '(' } else { ')' }, 5)
+    }
+
+    is_broken_up = text.get(at + 1) == '\\' and text.get(at + 2) == '\\'
+    if is_broken_up and has_letters(text, at + 3) and text.get(at + 6) == '-' { return ('-', 3) }
+  }
+
+  if text[at] == '\\' and text.get(at + 1) is some(next) and escapable.has(next) {
+    (next, 2)
   } else {
-    1
+    (text[at], 1)
   }
 }
 
-spec fn word_at(text: [u8], at: Int) -> [u8] {
+spec fn word_at(text: [u8], at: Int, role: Role) -> [u8] {
   decreases text.size - at
 
   if not 0 <= at < text.size or ends_word.has(text[at]) { return [] }
-  next = at + width(text, at)
-  [text[next - 1]] + word_at(text, next)
+  (byte, width) = next_at(text, at, role)
+  [byte] + word_at(text, at + width, role)
 }
 
-spec fn word_end(text: [u8], at: Int) -> Int {
+spec fn word_end(text: [u8], at: Int, role: Role) -> Int {
   decreases text.size - at
 
   if not 0 <= at < text.size or ends_word.has(text[at]) { return at }
-  word_end(text, at + width(text, at))
+  word_end(text, at + next_at(text, at, role).1, role)
 }
 
-proof fn word_reads_back(text: [u8], at: Int, word: [u8]) {
+proof fn word_reads_back(text: [u8], at: Int, word: [u8], role: Role) {
   decreases word.size
-  claim if has_word(text, at, word) {
-    word_at(text, at) == word and word_end(text, at) == at + escaped(word).size
+  claim if has_word(text, at, word, role) {
+    word_at(text, at, role) == word and word_end(text, at, role) == at + escaped(word, role).size
   }
 
-  if word.size > 0 and has_word(text, at, word) {
-    next = at + escaped(word).size - escaped(word[1..]).size
-    word_reads_back(text, next, word[1..])
+  if word.size > 0 and has_word(text, at, word, role) {
+    word_reads_back(text, at + first_escaped(word, role).size, word[1..], role)
   }
 }

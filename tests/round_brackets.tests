@@ -1,0 +1,94 @@
+// A treebank's -LRB- and -RRB-.
+
+import phrases { ReadError, Rules, Sentence, Tree }
+import ./texts { tabbed }
+
+const acme = "(NP (NNP Acme) (PRN (-LRB- -LRB-) (NNP Ohio) (-RRB- -RRB-)))\n"
+
+const acme_conllu: Text = tabbed("""
+  1|Acme|_|_|NNP|_|0|_|_|_
+  2|(|_|_|-LRB-|_|3|_|_|_
+  3|Ohio|_|_|NNP|_|1|_|_|_
+  4|)|_|_|-RRB-|_|3|_|_|_
+
+
+  """)
+
+// The texts in a line, which has to be written back as it is.
+fn texts_in(line: Str) -> List<Text> {
+  trees = phrases.read_brackets(line)
+  expect phrases.write_brackets(trees) == line
+  trees[0].items.map(item => item.text)
+}
+
+test "a treebank's words are round brackets, and its tags are left alone" {
+  expect texts_in(acme) == ["Acme", "(", "Ohio", ")"]
+  expect phrases.read_brackets(acme)[0].items.map(item => item.kind)
+    == ["NNP", "-LRB-", "NNP", "-RRB-"]
+}
+
+test "they reach CoNLL-U as round brackets" {
+  var rules = Rules {}
+  rules.by_kind["NP"] = [:first]
+  rules.by_kind["PRN"] = [:first_of(["NNP"])]
+  (links, _) = phrases.to_links(phrases.read_brackets(acme)[0], rules)
+  expect phrases.write_conllu([Sentence.bare(links, :xpos)]) == acme_conllu
+}
+
+test "they come back from CoNLL-U in the treebank's spelling, but aren't printed in it" {
+  links = phrases.read_conllu(acme_conllu, :xpos)[0].links
+  (tree, _) = phrases.to_tree(links, Map.of_pairs([("NNP", "NP")]))
+  expect phrases.write_brackets([tree])
+    == "(NP (NNP Acme) (NP (-LRB- -LRB-) (NNP Ohio) (-RRB- -RRB-)))\n"
+  expect "{tree}" == "(NP (NNP Acme) (NP (-LRB- () (NNP Ohio) (-RRB- ))))"
+}
+
+test "a spelling may be a part of a text, and is found from left to right" {
+  expect texts_in("(X (N f-LRB-x-RRB-) (N -LRB--RRB-) (N -LRB-555-RRB-\\ 0100))\n")
+    == ["f(x)", "()", "(555) 0100"]
+  expect texts_in("(X (N -LRB-RRB-) (N --RRB--) (N é-LRB-é))\n") == ["(RRB-", "-)-", "é(é"]
+}
+
+test "a round bracket in a kind keeps its backslash" {
+  tree = Tree.group("-RRB-", [Tree.item("$(", "(")])
+  expect phrases.write_brackets([tree]) == `(-RRB- ($\( -LRB-))` + "\n"
+  expect phrases.read_brackets(each(`(-RRB- ($\( -LRB-))`, `(-RRB- ($\( \())`)) == [tree]
+}
+
+test "other spellings are ordinary text" {
+  expect texts_in("(X (N -lrb-) (N -LSB-) (N LRB) (N -LRB) (N RRB-))\n")
+    == ["-lrb-", "-LSB-", "LRB", "-LRB", "RRB-"]
+  expect texts_in(`(X (N -\LRB-) (N -LRB\-) (N -\\\LRB-))` + "\n")
+    == [`-\LRB-`, `-LRB\-`, `-\\LRB-`]
+}
+
+test "a backslash doesn't hide a spelling" {
+  tree = Tree.item("SYM", `\(^o^)/`)
+  expect phrases.read_brackets(`(SYM \-LRB-^o^-RRB-/)`) == [tree]
+  expect phrases.write_brackets([tree]) == `(SYM \\-LRB-^o^-RRB-/)` + "\n"
+}
+
+test "a spelling that isn't meant is broken up, so that it reads back" {
+  expect texts_in(`(X (N -\\LRB-) (N a-\\RRB-b) (N -\\LRB-RRB-) (N -\\LRB-\\RRB-))` + "\n")
+    == ["-LRB-", "a-RRB-b", "-LRB)", "-LRB-RRB-"]
+}
+
+test "CoNLL-U whose words are -LRB- and -RRB- still comes back from brackets" {
+  text = acme_conllu.replace("(", "-LRB-").replace(")", "-RRB-")
+  sentence = phrases.read_conllu(text, :xpos)[0]
+  (tree, record) = phrases.to_tree(sentence.links)
+  links = phrases.restore_links(phrases.read_brackets(phrases.write_brackets([tree]))[0], record)
+  expect phrases.write_conllu([Sentence { ..sentence, links }]) == text
+}
+
+test "a byte order mark before either form is named" {
+  expect phrases.read_brackets("\u{feff}" + acme) fails ReadError {
+    line: 1,
+    reason: :byte_order_mark,
+  }
+
+  expect phrases.read_conllu("\u{feff}" + acme_conllu, :xpos) fails ReadError {
+    line: 1,
+    reason: :byte_order_mark,
+  }
+}
