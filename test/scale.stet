@@ -106,7 +106,7 @@ fn row_is_built(size: Int) -> Bool {
 }
 
 // Texts that are long in other ways than by one sentence's items.
-type TextShape = many_sentences | long_word | long_comments | late_fault
+type TextShape = many_sentences | long_word | many_spellings | long_comments | late_fault
 
 fn texts_come_back(shape: TextShape, size: Int) -> Bool {
   word = "1\ta\ta\tN\tN\t_\t0\troot\t_\t_\n"
@@ -120,6 +120,7 @@ fn texts_come_back(shape: TextShape, size: Int) -> Bool {
       )
     }
     :long_word => ("(N {`\\\ é\/`.repeat(size)})\n", word.replace("a", "é ".repeat(size)) + "\n")
+    :many_spellings => ("(N {`-LRB-x-RRB--\\LRB--LRB_`.repeat(size)})\n", "")
     :long_comments => ("", "#\n".repeat(size) + word + "#\n".repeat(size) + "\n")
     :late_fault => {
       _ = phrases.read_brackets("(N a)\n".repeat(size) + "(G\n".repeat(size)) catch unclosed {

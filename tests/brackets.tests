@@ -1,6 +1,6 @@
 import phrases { Group, Item, ReadError, ReadReason, Tree, WriteError }
 import ./nested { Shape, all_shapes, in_brackets, sample }
-import ./texts { all_texts }
+import ./texts { all_texts, slowly_escaped }
 
 const treebank = "( (S (NP (DT the)\n  (NN dog)) (VP (VBD barked)) (. .)) )\n\n(UH yes)"
 
@@ -124,22 +124,6 @@ test "what brackets can't hold is refused, with its sentence and its place" {
     sentence: 1,
     reason: :break_in_group(1),
   }
-}
-
-// The rule for writing a kind, a character at a time.
-fn slowly_escaped(word: Str) -> Text {
-  chars = word.char_list()
-  var escaped = ""
-  for at, char in chars {
-    if char is '(' | ')' | ' ' { escaped.add(`\`) }
-    if char == '\\' and (at == chars.size - 1 or chars[at + 1] is '(' | ')' | ' ' | '\\') {
-      escaped.add(`\`)
-    }
-
-    escaped.push_char(char)
-  }
-
-  escaped
 }
 
 test "every short word is escaped by the rule, and reads back" {

@@ -1,7 +1,7 @@
 // A treebank's -LRB- and -RRB-.
 
 import phrases { ReadError, Rules, Sentence, Tree }
-import ./texts { tabbed }
+import ./texts { all_texts, slowly_escaped, tabbed }
 
 const acme = "(NP (NNP Acme) (PRN (-LRB- -LRB-) (NNP Ohio) (-RRB- -RRB-)))\n"
 
@@ -79,6 +79,45 @@ test "CoNLL-U whose words are -LRB- and -RRB- still comes back from brackets" {
   (tree, record) = phrases.to_tree(sentence.links)
   links = phrases.restore_links(phrases.read_brackets(phrases.write_brackets([tree]))[0], record)
   expect phrases.write_conllu([Sentence { ..sentence, links }]) == text
+}
+
+// The ticket's rule for reading a word, which knows nothing of breaking up a spelling.
+fn slowly_read(word: Str, is_text: Bool) -> Text {
+  var meanings: List<(Str, Str)> = [(`\(`, "("), (`\)`, ")"), (`\ `, " "), (`\\`, `\`)]
+  if is_text { meanings += [("-LRB-", "("), ("-RRB-", ")")] }
+  for (spelling, meaning) in meanings {
+    if word.strip_prefix(spelling) is some(rest) { return meaning + slowly_read(rest, is_text) }
+  }
+
+  if word.is_empty() { "" } else { word[..1] + slowly_read(word[1..], is_text) }
+}
+
+test "every short word is read by the ticket's rule, unless it has a broken-up spelling" {
+  for word in all_texts(["-", "LRB", "-RRB", `\-`, `\\`, `\(`], each(1..6)) {
+    item = phrases.read_brackets("({word} {word})")[0].items[0]
+    expect item.kind == slowly_read(word, false)
+    if not word.contains(`-\\LRB-`) { expect item.text == slowly_read(word, true) }
+  }
+}
+
+test "every short text reads back, and is written by the ticket's rule if that reads back" {
+  for word in all_texts(["-", "LRB", "-RRB", `\`, "(", ")"], each(1..7)) {
+    tree = Tree.item(word, word)
+    written = phrases.write_brackets([tree])
+    expect phrases.read_brackets(written) == [tree]
+
+    escaped = slowly_escaped(word)
+    spelled = escaped.replace(`\(`, "-LRB-").replace(`\)`, "-RRB-")
+    expect written.starts_with("({escaped} ")
+    expect (written == "({escaped} {spelled})\n") == (slowly_read(spelled, true) == word)
+  }
+}
+
+test "every short word that has no backslash is spelled the same way again" {
+  for word in all_texts(["-", "LRB", "-RRB", "-LRB-", "é"], each(1..6)) {
+    line = "({word} {word})\n"
+    expect phrases.write_brackets(phrases.read_brackets(line)) == line
+  }
 }
 
 test "a byte order mark before either form is named" {

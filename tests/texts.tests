@@ -6,6 +6,22 @@ pub fn all_texts(parts: [Str], count: Int) -> List<Text> {
   all_texts(parts, count - 1).flat_map(text => parts.map(last => text + last))
 }
 
+// The rule for writing a kind in brackets, a character at a time.
+pub fn slowly_escaped(word: Str) -> Text {
+  chars = word.char_list()
+  var escaped = ""
+  for at, char in chars {
+    if char is '(' | ')' | ' ' { escaped.add(`\`) }
+    if char == '\\' and (at == chars.size - 1 or chars[at + 1] is '(' | ')' | ' ' | '\\') {
+      escaped.add(`\`)
+    }
+
+    escaped.push_char(char)
+  }
+
+  escaped
+}
+
 // In the tests' CoNLL-U, | stands for a tab.
 pub fn tabbed(text: Str) -> Text { text.replace("|", "\t") }
 
