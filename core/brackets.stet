@@ -39,6 +39,12 @@ pub spec fn spells(text: [u8], trees: [Tree]) -> Bool {
 pub fn read(text: Str) -> List<Tree> fails ReadError {
   claim every expected: List<Tree> {
     if spells(text, expected) { succeeds and result == expected }
+  } by {
+    prove every plan: Plan {
+      if spells_by(text, plan, expected) { text.is_empty() or text[0] == '(' }
+    } by {
+      lines_begin_with_bracket(text, plan, expected)
+    }
   }
 
   check_start(text)

@@ -16,7 +16,10 @@ pub fn read(text: Str, kind_column: KindColumn) -> List<Sentence> fails ReadErro
       succeeds and result == expected
     }
   } by {
-    if can_write_all(expected, kind_column) { written_lines_split(expected, kind_column) }
+    if can_write_all(expected, kind_column) {
+      written_lines_split(expected, kind_column)
+      lines_begin_plainly(expected, kind_column)
+    }
   }
 
   // Nothing is lost, and all that's read can be written.

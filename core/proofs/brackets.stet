@@ -89,6 +89,16 @@ spec fn spells_by(text: [u8], plan: Plan, trees: [Tree]) -> Bool {
     and every at in 0..trees.size { plan.rows[at].builds(trees[at]) }
 }
 
+// So what's written never begins with a byte order mark.
+proof fn lines_begin_with_bracket(text: [u8], plan: Plan, trees: [Tree]) {
+  claim if spells_by(text, plan, trees) { text.is_empty() or text[0] == '(' }
+
+  if spells_by(text, plan, trees) and trees.size > 0 {
+    prove plan.rows[0].builds(trees[0])
+    prove text == line_of(plan.rows[0].pieces) + lines_of(plan.rows[1..])
+  }
+}
+
 // Whether the piece is at this position, and can't be taken for the start of a longer one.
 spec fn has_piece(text: [u8], at: Int, piece: Piece) -> Bool {
   end = at + spelling(piece).size

@@ -54,6 +54,7 @@ proof fn word_line_is_plain(sentence: Sentence, at: Int) {
   spec columns = columns_at(sentence, at)
   claim line.parts('\t') == columns
   claim is_one_line(line) and not is_aside(line) and not is_spaces(line)
+  claim line[0] is '0'..='9'
 
   numbers_are_digits(at + 1)
   joined_columns_split(columns)
@@ -108,9 +109,38 @@ proof fn asides_end_alike(lines: [Str], from: Int, found: [Text], sentence: Sent
 
 proof fn first_line_is_not_blank(sentence: Sentence) {
   require can_write(sentence, sentence.extras.kind_column)
-  claim lines_from(sentence, 0).size > 0 and not is_spaces(lines_from(sentence, 0)[0])
+
+  spec lines = lines_from(sentence, 0)
+  claim lines.size > 0 and lines[0].size > 0 and lines[0][0] is '#' | '0'..='9'
+  claim not is_spaces(lines[0])
 
   word_line_is_plain(sentence, 0)
+  if sentence.extras.words[0].lines_before.first() is some(line) {
+    aside_begins_plainly(line)
+    prove lines[0] == line
+  } else {
+    prove lines[0] == columns_at(sentence, 0).join("\t")
+  }
+}
+
+proof fn aside_begins_plainly(line: [u8]) {
+  require is_aside(line)
+  claim line.size > 0 and line[0] is '#' | '0'..='9'
+}
+
+// So what's written never begins with a byte order mark.
+proof fn lines_begin_plainly(sentences: [Sentence], kind_column: KindColumn) {
+  require can_write_all(sentences, kind_column)
+
+  spec text = ended(lines_of(sentences))
+  claim text.is_empty() or text[0] is '#' | '0'..='9'
+
+  if sentences.size > 0 {
+    spec line = lines_from(sentences[0], 0)[0]
+    first_line_is_not_blank(sentences[0])
+    prove lines_of(sentences) == lines_from(sentences[0], 0) + [[]] + lines_of(sentences[1..])
+    prove text == line + ['\n'] + ended(lines_of(sentences)[1..])
+  }
 }
 
 spec fn are_written(lines: [Str], sentences: [Sentence], kind_column: KindColumn) -> Bool {
