@@ -41,6 +41,7 @@ fn split_lines(text: Str) -> List<Str> {
 
 fn read_lines(lines: [Str], kind_column: KindColumn) -> List<Sentence> fails ReadError {
   proved require every line in lines { not line.has('\n') }
+  claim never (fails ReadError { reason: :byte_order_mark, .. })
   claim every expected: List<Sentence> {
     if are_written(lines, expected, kind_column) { succeeds and result == expected }
   }
@@ -90,6 +91,7 @@ fn read_sentence(lines: [Str], edit at: Size, kind_column: KindColumn) -> Senten
     fails ReadReason {
   proved require at <= lines.size, every line in lines { not line.has('\n') }
   claim at <= lines.size
+  claim never (fails ReadReason.byte_order_mark)
   claim if succeeds {
     old at < at
       and can_write(result, kind_column)
