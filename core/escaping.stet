@@ -54,6 +54,32 @@ pub spec fn has_word(text: [u8], at: Int, word: [u8], role: Role) -> Bool {
     and ends_word.has(text[end])
 }
 
+// Whether this is a word that a treebank could have, with no blank, round bracket or backslash.
+spec fn is_treebank_word(spelled: [u8]) -> Bool {
+  every byte in spelled { byte != '\\' and not ends_word.has(byte) }
+}
+
+// What a treebank's word stands for.
+spec fn meaning_of(spelled: [u8]) -> [u8] {
+  decreases spelled.size
+
+  match spelled {
+    [] => []
+    ['-', 'L', 'R', 'B', '-', ..] => ['('] + meaning_of(spelled[5..])
+    ['-', 'R', 'R', 'B', '-', ..] => [')'] + meaning_of(spelled[5..])
+    else => [spelled[0]] + meaning_of(spelled[1..])
+  }
+}
+
+// A treebank's kind is read as it is, and its text as what it stands for. Either would be written
+// the same way again.
+spec fn keeps_treebank_spelling(spelled: [u8], role: Role, word: [u8]) -> Bool {
+  if is_treebank_word(spelled) {
+    word == (if role == :text { meaning_of(spelled) } else { spelled })
+      and escaped(word, role) == spelled
+  }
+}
+
 // Reads the word at a position, which may be empty, and moves past it.
 pub fn read_word(text: Str, edit at: Size, role: Role) -> Text {
   proved require text.is_boundary(at)
@@ -64,6 +90,14 @@ pub fn read_word(text: Str, edit at: Size, role: Role) -> Text {
     }
   } by {
     word_reads_back(text, old at, expected, role)
+  }
+
+  claim keeps_treebank_spelling(text.bytes[old at..at], role, result) by {
+    treebank_words_are_read(text, old at, role)
+    if is_treebank_word(text.bytes[old at..at]) {
+      treebank_words_come_back(text.bytes[old at..at])
+      plain_kinds_are_left_alone(text.bytes[old at..at])
+    }
   }
 
   // What's between from and at hasn't been added yet.
