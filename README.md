@@ -113,6 +113,15 @@ tabs and line breaks only separate, and each tree is written on one line. In a k
 backslash before a round bracket, a space or a backslash stands for that character. Any other is
 itself, so `1\/2` is read and written untouched.
 
+**Round brackets** in an item's text are spelled as treebanks do. From left to right, `-LRB-` is
+read as `(` and `-RRB-` as `)`, even as part of a text, so `f(x)` is written `f-LRB-x-RRB-`. `\(`
+and `\)` are still read, and `-LSB-` and the like are ordinary text. Kinds are left alone: the tag
+`-LRB-` stays `-LRB-`, and a round bracket in a kind is written with a backslash.
+
+If a text really has `-LRB` or `-RRB` before a hyphen or a round bracket, two backslashes break up
+the spelling, so that it reads back. The text `-LRB-` is written `-\\LRB-`, which other tools won't
+take for a bracket. So if older CoNLL-U has the word `-LRB-` for a bracket, change it to `(` first.
+
 **CoNLL-U.** A word's line has ten columns between tabs, none empty. Column 1 counts from 1, column
 2 is the text, and column 7 is the head's number, or 0 for the root. Nothing is escaped, and links
 that cross aren't lifted. Each sentence is written with one blank line after it. Reading also
@@ -127,11 +136,11 @@ links have now, with the kind in `extras.kind_column`. For links that have no ex
 
 **Faults.** Bad text is refused whole, by a `ReadError` that has the `reason` and the `line` of the
 first fault, counted from 1. For an unclosed tree, or a sentence that has no words or whose heads
-don't make one tree, that's the line where it begins. Writing refuses an item whose kind or text is
-empty, a tab or a line break in any kind or text, and extras that are damaged or are for another
-number of items. It also refuses sentences with different kind columns in one text. Its `WriteError`
-has the `sentence`, and a `reason` that names the item or group. Those are positions, so they count
-from 0.
+don't make one tree, that's the line where it begins. A text that begins with a byte order mark is
+refused at line 1, with `:byte_order_mark`. Writing refuses an item whose kind or text is empty, a
+tab or a line break in any kind or text, and extras that are damaged or are for another number of
+items. It also refuses sentences with different kind columns in one text. Its `WriteError` has the
+`sentence`, and a `reason` that names the item or group. Those are positions, so they count from 0.
 
 **JSON.** Records, extras, rules, items and groups can be saved as JSON. Read them with
 `json.decode_strict`. Plain `json.decode` skips a misspelled name, so a table whose `by_kind` is
@@ -174,6 +183,11 @@ For all inputs, as long as memory doesn't run out and std, such as its sort, doe
   items (proved.stet).
 - Whatever is written in brackets reads back as the same trees. Whatever is written in CoNLL-U reads
   back, with the same kind column, as the same links and extras.
+- In brackets, an item's text that's spelled with no backslash is read with `(` for `-LRB-` and `)`
+  for `-RRB-`, and is written the same way again. A kind that's spelled with no backslash is read
+  and written as it is. No item's text is written with a round bracket in it, and a kind's round
+  brackets get a backslash.
+- In either form, a text is refused at line 1 for a byte order mark just when it begins with one.
 - CoNLL-U that's read can always be written again, and then has the same lines, apart from blank
   lines and line ends. Its links also come back from groups and brackets with their record, unless
   your Map gives a kind with a tab or a line break, which can't be written.
@@ -193,9 +207,11 @@ checks let through no other answers than these:
 ## What's only tested
 What's printed, JSON and its field names, the errors' messages, and which fault is named when an
 input has several. So are the `_` columns of `Sentence.bare`, and the reading of text that the
-package wouldn't write: that bad brackets are refused, that other padding and CRLF are accepted, and
-the line and reason in a `ReadError`. Brackets are tried on every short text, and CoNLL-U on many
-one-character changes to a sample.
+package wouldn't write: that bad brackets are refused, that other padding, CRLF and a text's `\(` and
+`\)` are accepted, and the line and reason in any other `ReadError`. Brackets are tried on every
+short text, and CoNLL-U on many one-character changes to a sample. Short words made of backslashes,
+brackets and parts of `-LRB-` and `-RRB-` are compared with plain models of reading and writing,
+which also show that a spelling is only broken up where it wouldn't read back.
 
 The conversions are also compared with slow, plain models, on every tree of up to 8 items and
 groups, every tree of links on up to 6 items, and larger generated ones. Printing is compared on the
