@@ -114,13 +114,9 @@ proof fn first_line_is_not_blank(sentence: Sentence) {
   claim lines.size > 0 and lines[0].size > 0 and lines[0][0] is '#' | '0'..='9'
   claim not is_spaces(lines[0])
 
+  // It's the first word's own line, or another line that comes before that.
   word_line_is_plain(sentence, 0)
-  if sentence.extras.words[0].lines_before.first() is some(line) {
-    aside_begins_plainly(line)
-    prove lines[0] == line
-  } else {
-    prove lines[0] == columns_at(sentence, 0).join("\t")
-  }
+  if sentence.extras.words[0].lines_before.first() is some(line) { aside_begins_plainly(line) }
 }
 
 proof fn aside_begins_plainly(line: [u8]) {
