@@ -12,6 +12,9 @@ pub const ends_word = ascii_set("() \t\r\n")
 // A backslash before one of these stands for it. Any other backslash is itself.
 const escapable = ascii_set("() \\")
 
+// Every other byte is always written as it is.
+const may_change = ascii_set("() \\-")
+
 pub spec fn escaped(word: [u8], role: Role) -> [u8] {
   claim result.size >= word.size
 
@@ -107,7 +110,7 @@ pub fn read_word(text: Str, edit at: Size, role: Role) -> Text {
     invariant word_at(text, old at, role) == word + text.bytes[from..at] + word_at(text, at, role)
     invariant word_end(text, old at, role) == word_end(text, at, role)
 
-    if role == :text and read_spelling(text.bytes[at..]) is some((char, size)) {
+    if text[at] == '-' and role == :text and read_spelling(text.bytes[at..]) is some((char, size)) {
       word.add(text[from..at])
       word.push(char)
       at += size
@@ -143,6 +146,7 @@ pub fn write_word(edit out: Text, word: Str, role: Role) {
     invariant out + word.bytes[from..at] + escaped(word.bytes[at..], role)
       == old out + escaped(word, role)
 
+    if not may_change.has(word[at]) { continue }
     needs_escape = if word[at] == '\\' {
       at + 1 == word.size or escapable.has(word[at + 1])
     } else {
