@@ -207,8 +207,8 @@ checks let through no other answers than these:
 ## What's only tested
 What's printed, JSON and its field names, the errors' messages, and which fault is named when an
 input has several. So are the `_` columns of `Sentence.bare`, and the reading of text that the
-package wouldn't write: that bad brackets are refused, that other padding, CRLF and a text's `\(` and
-`\)` are accepted, and the line and reason in any other `ReadError`. Brackets are tried on every
+package wouldn't write: that bad brackets are refused, that other padding, CRLF and a text's `\(`
+and `\)` are accepted, and the line and reason in any other `ReadError`. Brackets are tried on every
 short text, and CoNLL-U on many one-character changes to a sample. Short words made of backslashes,
 brackets and parts of `-LRB-` and `-RRB-` are compared with plain models of reading and writing,
 which also show that a spelling is only broken up where it wouldn't read back.
