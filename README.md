@@ -166,9 +166,9 @@ For all inputs, as long as memory doesn't run out and std, such as its sort, doe
 - `Tree.group` puts its children's items side by side, in order, keeps their groups around the same
   items, and adds one group of the given kind around them all. It only fails if there are no
   children. `Tree.item`, `root`, `children`, `kind` and `dependents` give what they say.
-- The six conversions keep the items as they were, in order.
-- All ten calls, the constructors, the methods and printing a tree always end. None of them panics,
-  unless you pass `children`, `kind` or `leading_child` a position that isn't in the tree.
+- Converting, lifting and undoing either one keep the items as they were, in order.
+- Every call, constructor and method ends, and so does printing a tree. None of them panics, unless
+  you pass `children`, `kind` or `leading_child` a position that isn't in the tree.
 - The child that the rules pick, by the group's kind and its children's, leads its group, and every
   other child's leader is linked to that one's. All of a group's other items descend from its
   leader, and no links cross. `to_links` only fails if the rules pick no child of the group that it
@@ -183,11 +183,14 @@ For all inputs, as long as memory doesn't run out and std, such as its sort, doe
   items (proved.stet).
 - Whatever is written in brackets reads back as the same trees. Whatever is written in CoNLL-U reads
   back, with the same kind column, as the same links and extras.
-- In brackets, an item's text that's spelled with no backslash is read with `(` for `-LRB-` and `)`
-  for `-RRB-`, and is written the same way again. A kind that's spelled with no backslash is read
-  and written as it is. No item's text is written with a round bracket in it, and a kind's round
-  brackets get a backslash.
-- In either form, a text is refused at line 1 for a byte order mark just when it begins with one.
+- In brackets, a word that has no backslash is written just as it was read. In an item's text,
+  `-LRB-` is read as `(` and `-RRB-` as `)`, and in a kind they're left alone. Finding the words and
+  groups is only proved for trees that are laid out as `write_brackets` does it. For others, such as
+  a treebank's indented trees, it's only tested.
+- No item's text is written in brackets with a round bracket in it, and a kind's round brackets get
+  a backslash.
+- In either form, a text that begins with a byte order mark is refused at line 1, with
+  `:byte_order_mark`. No other text gets that error.
 - CoNLL-U that's read can always be written again, and then has the same lines, apart from blank
   lines and line ends. Its links also come back from groups and brackets with their record, unless
   your Map gives a kind with a tab or a line break, which can't be written.
@@ -205,13 +208,17 @@ checks let through no other answers than these:
 - `lower` returns links for which `lift` gives the same links and lifts.
 
 ## What's only tested
-What's printed, JSON and its field names, the errors' messages, and which fault is named when an
-input has several. So are the `_` columns of `Sentence.bare`, and the reading of text that the
-package wouldn't write: that bad brackets are refused, that other padding, CRLF and a text's `\(`
-and `\)` are accepted, and the line and reason in any other `ReadError`. Brackets are tried on every
-short text, and CoNLL-U on many one-character changes to a sample. Short words made of backslashes,
-brackets and parts of `-LRB-` and `-RRB-` are compared with plain models of reading and writing,
-which also show that a spelling is only broken up where it wouldn't read back.
+- What's printed, JSON and its field names, and the `_` columns of `Sentence.bare`.
+- That text which the package wouldn't write is read rightly: other padding, CRLF, and `\(` or `\)`
+  in an item's text.
+- That bad brackets are refused.
+- The errors' messages, which fault is named when an input has several, and a `ReadError`'s line and
+  reason, except for a byte order mark.
+
+Brackets are tried on every short text, and CoNLL-U on many one-character changes to a sample. Short
+words made of backslashes, brackets and parts of `-LRB-` and `-RRB-` are compared with plain models
+of reading and writing, which also show that a spelling is only broken up where it wouldn't read
+back.
 
 The conversions are also compared with slow, plain models, on every tree of up to 8 items and
 groups, every tree of links on up to 6 items, and larger generated ones. Printing is compared on the
