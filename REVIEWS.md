@@ -36,3 +36,41 @@ These follow the tickets or NOTES.md, but each could hurt a user.
 
 Seen too, but already settled by the owner: another sentence's record is accepted if it happens to
 fit, and a rule for `NP` doesn't apply to `NP-SBJ`, which the fallback then links with no warning.
+
+## 2027-01-09, a second review of the same code
+**No bug found.** This one looked where the first didn't, and its four points still stand.
+
+### What was tried
+All of it went through separate programs that import the package.
+- From groups to links: 30,000 random trees, padded and indented, with random head rules, against a
+  plain model. The heads, the CoNLL-U and the group that `NoLeader` names all agreed. Each tree that
+  was linked came back from its CoNLL-U and its saved record, and `Tree.group` rebuilt every tree.
+- `restore_tree` on 427,000 pairs of links and spines, of up to 4 items, and `Tree.new` on 70,000
+  lists of groups. Each accepted just what a model did. Positions of 2^56 in a record were refused.
+- A sentence in each form, cut at every byte, and 40 texts like those in real treebanks: headers,
+  a parser's `(())`, missing brackets, joined files, the word `#`, and a tree inside a word.
+- A million items: walking a deep tree, saving records and extras as JSON, and refusing wrong
+  records and a long cycle. Each took under 0.5 s. A million unused rules or kinds cost almost
+  nothing, and memory didn't grow over 20,000 rounds of good and failing calls.
+- A program that adds the package can prove its claims without proofs/, and can be released.
+
+### For the owner to decide
+These follow the tickets or NOTES.md, but each could hurt a user.
+1. **CoNLL-U that's cut short can be read as a shorter sentence,** with no warning. It happens if
+   the cut is in or just after a last column, and the words so far make a tree. So `Go home .`, cut
+   inside the second word's `SpaceAfter=No`, reads as `Go home` with `Space` in column 10, and is
+   written back looking whole. A range `2-3` whose words were cut off is accepted too. It's the
+   price of accepting a missing last line end or blank line. A tree in brackets that's cut short is
+   refused.
+2. **Another sentence's extras are accepted if it has as many words.** The links of `Go home` with
+   the extras of `dogs bark` give the root `Go` the lemma `dog` and the label `nsubj`. You settled
+   this for records. For extras, the ticket only asks that the count is checked.
+3. **Reading the wrong kind column gives no warning.** CoNLL-U written by `Sentence.bare(links,
+   :xpos)`, as in the README, and read with the default column has `_` for every kind. The Map of
+   group kinds is then never used, and the tree is `(_ (_ dogs) (_ chase) (_ cats))`.
+4. **Reading takes 10 to 14 times the text's size in memory,** and README.md gives no figure. Ten
+   million words peaked at 5.1 GB from 524 MB of CoNLL-U, and at 1.6 GB from 116 MB of brackets. A
+   caller with a larger corpus has to split the text first.
+
+Seen too, but already settled by the owner: a saved spine that has lost its `"level":1` passes a
+strict read, and `(S (NP (N dogs)) (VP (V chase) (N cats)))` then comes back with its NP in the VP.
