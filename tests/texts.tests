@@ -46,3 +46,15 @@ pub const to_the_sea: Text = tabbed("""
   4.1|voy|ir|VERB|_|_|_|_|1:conj|_
 
   """)
+
+pub const one_word: Text = tabbed("1|a|_|N|_|_|0|_|_|_\n\n")
+
+// Its first two words would make a tree without the third.
+pub const go_home: Text = tabbed("""
+  # text = Go home.
+  1|Go|go|VERB|VB|_|0|root|_|_
+  2|home|home|ADV|RB|_|1|advmod|_|SpaceAfter=No
+  3|.|.|PUNCT|.|_|1|punct|_|_
+
+
+  """)

@@ -1,0 +1,44 @@
+// CoNLL-U that stops before its end.
+
+import phrases { ReadError }
+import ./texts { go_home, one_word, tabbed }
+
+// The line of the sentence that's said to be cut short.
+fn cut_line(text: Str) -> Int? {
+  _ = phrases.read_conllu(text) catch e {
+    return if "{e}".contains("cut short") { e.line } else { none }
+  }
+
+  none
+}
+
+fn up_to(part: Str) -> Text { go_home.cut_text(part).0 + part }
+
+test "whole sentences are read, with either line end and with spare blanks" {
+  text = one_word + go_home
+  sentences = phrases.read_conllu(text)
+  expect sentences.map(sentence => sentence.links.items.size) == [1, 3]
+  expect phrases.read_conllu(each(text.replace("\n", "\r\n"), text + "\n ")) == sentences
+  expect phrases.read_conllu(each("", "\n \n ")).is_empty()
+}
+
+test "a sentence that's cut short is refused where it begins" {
+  cut = each(up_to("Space"), up_to("No\n"), go_home.trim_end() + each("", "\n", "\n ", "\r\n\r"))
+  expect cut_line(one_word + cut) == 3
+}
+
+test "a fault in one of its lines comes first" {
+  expect phrases.read_conllu(one_word + up_to("ADV")) fails ReadError {
+    line: 5,
+    reason: :column_count(4),
+  }
+}
+
+test "being cut short comes before having no words, or heads that don't make one tree" {
+  cut = each(
+    "# te",
+    "1|the|_|DET|_|_|2|_|_|_\n",
+    "1|voy|ir|VERB|_|_|0|root|_|_\n2-3|al|_|_|_|_|_|_|_|_\n",
+  )
+  expect cut_line(one_word + tabbed(cut)) == 3
+}
