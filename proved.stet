@@ -92,6 +92,18 @@ pub proof fn conllu_comes_back(text: Text, kind_column: KindColumn) {
   }
 }
 
+// If sound CoNLL-U is cut anywhere, and what's left is read, that gives the first sentences of the
+// whole text, and they have every line before the cut.
+pub proof fn cut_conllu_has_whole_sentences(text: Text, cut: Text, kind_column: KindColumn) {
+  require cut.bytes.is_prefix_of(text)
+
+  claim if phrases.read_conllu(text, kind_column) returns whole
+      and phrases.read_conllu(cut, kind_column) returns sentences {
+    sentences.is_prefix_of(whole)
+      and without_blanks(conllu.lines_of(sentences)) == without_blanks(lines_in(cut))
+  }
+}
+
 // A sentence's links come back from groups and brackets with their record, so its lines do too.
 // Brackets can hold whatever CoNLL-U can, unless group_kinds adds a tab or a line break.
 pub proof fn links_come_back_from_brackets(

@@ -1,7 +1,7 @@
 // CoNLL-U that stops before its end.
 
 import phrases { ReadError }
-import ./texts { go_home, one_word, tabbed }
+import ./texts { go_home, one_word, tabbed, to_the_sea }
 
 // The line of the sentence that's said to be cut short.
 fn cut_line(text: Str) -> Int? {
@@ -41,4 +41,22 @@ test "being cut short comes before having no words, or heads that don't make one
     "1|voy|ir|VERB|_|_|0|root|_|_\n2-3|al|_|_|_|_|_|_|_|_\n",
   )
   expect cut_line(one_word + tabbed(cut)) == 3
+}
+
+test "a text that's cut at any byte is refused, unless the cut is between sentences" {
+  line_end = each("\n", "\r\n")
+  spare = each("", "\n", " \t\n")
+  var text = "", sentences = List<phrases.Sentence>()
+  for plain in [one_word, go_home, to_the_sea + "# last\n\n", one_word] {
+    sentence = plain.replace("\n", line_end)
+    for size in 1..sentence.size {
+      expect phrases.read_conllu(text + sentence[..size]) fails ReadError { .. }
+    }
+
+    text += sentence
+    sentences += phrases.read_conllu(plain)
+    gap = spare.replace("\n", line_end)
+    for size in 0..=gap.size { expect phrases.read_conllu(text + gap[..size]) == sentences }
+    text += gap
+  }
 }
