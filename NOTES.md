@@ -27,6 +27,8 @@
     treebank's way again when I write brackets.
 13. Those spellings never apply to a kind. The tag `-LRB-` stays `-LRB-`, and a round bracket in a
     kind has a backslash.
+14. If I cut sound CoNLL-U anywhere, it's either refused, or read as just the whole sentences before
+    the cut.
 
 ## Other rules
 Converting:

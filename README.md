@@ -125,7 +125,11 @@ take for a bracket. So if older CoNLL-U has the word `-LRB-` for a bracket, chan
 **CoNLL-U.** A word's line has ten columns between tabs, none empty. Column 1 counts from 1, column
 2 is the text, and column 7 is the head's number, or 0 for the root. Nothing is escaped, and links
 that cross aren't lifted. Each sentence is written with one blank line after it. Reading also
-accepts CRLF, spare blank lines, and a missing last line end.
+accepts CRLF, spare blank lines, and a text with no sentences.
+
+Every sentence, the last too, needs a blank line after it, and that line needs its own line feed.
+Otherwise the text may have lost words, so it's refused with `:cut_short`. To read such a text that
+you trust, add two line feeds to it. A cut between sentences can't be seen.
 
 **Extras** are all the rest. `extras.words[position]` has a word's `lemma`, `other_tag`, `features`,
 `label`, `enhanced` and `misc` columns, and in `lines_before` the comments, ranges and empty nodes
@@ -135,8 +139,9 @@ links have now, with the kind in `extras.kind_column`. For links that have no ex
 `Sentence.bare(links, kind_column)` fills the other columns with `_`.
 
 **Faults.** Bad text is refused whole, by a `ReadError` that has the `reason` and the `line` of the
-first fault, counted from 1. For an unclosed tree, or a sentence that has no words or whose heads
-don't make one tree, that's the line where it begins. A text that begins with a byte order mark is
+first fault, counted from 1. For an unclosed tree, or a sentence that's cut short, has no words or
+has heads that don't make one tree, that's the line where it begins. A fault in one of a sentence's
+lines comes before those three, which come in that order. A text that begins with a byte order mark is
 refused at line 1, with `:byte_order_mark`. Writing refuses an item whose kind or text is empty, a
 tab or a line break in any kind or text, and extras that are damaged or are for another number of
 items. It also refuses sentences with different kind columns in one text. Its `WriteError` has the

@@ -74,7 +74,7 @@ fn read_lines(lines: [Str], kind_column: KindColumn) -> List<Sentence> fails Rea
 
     start = at
     sentence = read_sentence(lines, edit at, kind_column) catch reason {
-      fault = if reason is :no_words | :not_a_tree(_) { start } else { at }
+      fault = if reason is :cut_short | :no_words | :not_a_tree(_) { start } else { at }
       fail ReadError { line: fault + 1, reason }
     }
 
@@ -86,7 +86,7 @@ fn read_lines(lines: [Str], kind_column: KindColumn) -> List<Sentence> fails Rea
   sentences
 }
 
-// Moves to the next blank line, or to the end. If a line is at fault, it stops there.
+// Moves to the blank line after the sentence. If a line is at fault, it stops there.
 fn read_sentence(lines: [Str], edit at: Size, kind_column: KindColumn) -> Sentence
     fails ReadReason {
   proved require at <= lines.size, every line in lines { not line.has('\n') }
@@ -166,6 +166,9 @@ fn read_sentence(lines: [Str], edit at: Size, kind_column: KindColumn) -> Senten
     }
   }
 
+  // Only a blank line shows that no words were lost. The last of the lines won't do, since it has
+  // no line feed.
+  if at + 1 >= lines.size { fail :cut_short }
   if items.is_empty() { fail :no_words }
   links = Links.new(items, heads) catch error { fail :not_a_tree(error) }
   prove every expected: Sentence {

@@ -22,6 +22,7 @@ pub type ReadReason =
   | empty_column(Int)
   | wrong_number(Int)
   | bad_head
+  | cut_short
   | no_words
   | not_a_tree(LinksError)
 
@@ -43,6 +44,8 @@ ReadReason is Shown {
       :empty_column(column) => "column {column} is empty"
       :wrong_number(expected) => "column 1 should be {expected}"
       :bad_head => "column 7 should be a word's number, or 0"
+      :cut_short =>
+        "the sentence that begins here may be cut short, since a blank line is missing after it"
       :no_words => "the sentence that begins here has no words"
       :not_a_tree(error) => "the heads don't make one tree: {error} (item 0 is word 1)"
     }

@@ -124,7 +124,7 @@ fn texts_come_back(shape: TextShape, size: Int) -> Bool {
     :long_comments => ("", "#\n".repeat(size) + word + "#\n".repeat(size) + "\n")
     :late_fault => {
       _ = phrases.read_brackets("(N a)\n".repeat(size) + "(G\n".repeat(size)) catch unclosed {
-        _ = phrases.read_conllu("{word}\n".repeat(size) + "#") catch no_words {
+        _ = phrases.read_conllu("{word}\n".repeat(size) + "#\n\n") catch no_words {
           return unclosed.line == size + 1 and no_words.line == 2 * size + 1
         }
       }

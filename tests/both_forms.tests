@@ -34,13 +34,13 @@ fn through_brackets(sentence: Sentence) -> (Text, Sentence) {
 test "CoNLL-U comes back from brackets, with its saved record and extras" {
   (text, back) = through_brackets(phrases.read_conllu(dog_bites)[0])
   expect text == "(S (NP (DET a) (NOUN dog)) (VERB barked) (S (PRON that) (VERB bites)))\n"
-  expect phrases.write_conllu([back]) == dog_bites + "\n"
+  expect phrases.write_conllu([back]) == dog_bites
 }
 
 test "writing the lifted links changes only the lifted word's head" {
   sentence = phrases.read_conllu(dog_bites)[0]
   lifted = Sentence { ..sentence, links: phrases.lift(sentence.links).0 }
-  expect phrases.write_conllu([lifted]) == dog_bites.replace("2\tacl", "3\tacl") + "\n"
+  expect phrases.write_conllu([lifted]) == dog_bites.replace("2\tacl", "3\tacl")
 }
 
 test "generated links come back through both forms" (

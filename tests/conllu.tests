@@ -14,7 +14,7 @@ test "a sentence's links and extras are read, and nothing is lifted" {
 }
 
 test "each column goes to its field, and the kind is in the one that's chosen" {
-  line = tabbed(`1|# a\ |c|d|e|f|0|h|i|j`)
+  line = tabbed(`1|# a\ |c|d|e|f|0|h|i|j`) + "\n\n"
   word = WordExtras {
     lines_before: [],
     lemma: "c",
@@ -35,7 +35,7 @@ test "each column goes to its field, and the kind is in the one that's chosen" {
 }
 
 test "ranges and empty nodes aren't items" {
-  sentence = phrases.read_conllu(to_the_sea + "\n")[0]
+  sentence = phrases.read_conllu(to_the_sea)[0]
   expect sentence.links.heads == [none, 3, 3, 0]
   expect sentence.extras.words[1].lines_before == [tabbed("2-3|al|_|_|_|_|_|_|_|_")]
   expect sentence.extras.lines_after == [tabbed("4.1|voy|ir|VERB|_|_|_|_|1:conj|_")]
@@ -43,9 +43,13 @@ test "ranges and empty nodes aren't items" {
 
 test "line ends and spare blank lines make no difference" {
   sentences = phrases.read_conllu(dog_bites) + phrases.read_conllu(to_the_sea)
-  text = each("", "\n \n") + dog_bites + each("\n", "\n\t\n\n") + to_the_sea.trim_end()
-  ending = each("", "\r", "\n", "\n\n\n")
-  expect phrases.read_conllu((text + ending).replace("\n", each("\n", "\r\n"))) == sentences
+  text = each("", "\n \n") + dog_bites + each("", "\t\n\n") + to_the_sea.trim_end()
+  ending = each("\n\n", "\n \t\n", "\n\n\r", "\n\n\n")
+  line_end = each("\n", "\r\n")
+  expect phrases.read_conllu((text + ending).replace("\n", line_end)) == sentences
+
+  unended = (text + each("", "\r", "\n")).replace("\n", line_end)
+  expect phrases.read_conllu(unended) fails ReadError { reason: :cut_short, .. }
 }
 
 test "a text of blank lines has no sentences" {
@@ -96,18 +100,19 @@ test "a byte order mark at the start is refused by name, whatever follows" {
 }
 
 test "lines are counted through earlier sentences, and the first fault is the one that's named" {
-  before = "\n" + to_the_sea + "\r\n\n"
-  two_roots = dog_bites.replace("Sing\t3", "Sing\t0")
+  before = "\n" + to_the_sea + "\r\n"
+  two_roots = dog_bites.replace("Sing\t3", "Sing\t0").trim_suffix("\n")
   expect fault(before + two_roots + "\nbad") == (10, :not_a_tree(:two_roots(1, 2)))
   expect fault(before + two_roots + "bad\nworse") == (16, :column_count(1))
-  expect fault(before + "# one\n# two") == (10, :no_words)
-  expect fault(to_the_sea + to_the_sea) == (7, :wrong_number(5))
+  expect fault(before + two_roots) == (10, :cut_short)
+  expect fault(before + "# one\n# two\n\n") == (10, :no_words)
+  expect fault(to_the_sea.trim_suffix("\n") + to_the_sea) == (7, :wrong_number(5))
 }
 
 test "a sentence is written back exactly, whatever its line ends were" {
   text = each(dog_bites, to_the_sea)
   read = phrases.read_conllu(text.replace("\n", each("\n", "\r\n")), each(:upos, :xpos))
-  expect phrases.write_conllu(read) == text + "\n"
+  expect phrases.write_conllu(read) == text
   expect phrases.write_conllu([]) == ""
 }
 
@@ -118,7 +123,8 @@ test "other lines keep their places and their order" {
 }
 
 test "extras go around the heads, texts and kinds that the links have now" {
-  extras = phrases.read_conllu(tabbed("1|a|b|c|d|e|0|f|g|h\n2|A|B|C|D|E|1|F|G|H"), :xpos)[0].extras
+  extras =
+    phrases.read_conllu(tabbed("1|a|b|c|d|e|0|f|g|h\n2|A|B|C|D|E|1|F|G|H\n\n"), :xpos)[0].extras
   links = Links.new([Item { kind: "K", text: "x y" }, Item { kind: "L", text: `(\)` }], [1, none])
   expect phrases.write_conllu([Sentence { links, extras }])
     == tabbed("1|x y|b|c|K|e|2|f|g|h\n2|(\\)|B|C|L|E|0|F|G|H\n\n")
@@ -198,7 +204,7 @@ test "a damaged line is refused" {
 }
 
 test "a text with any one change is refused, or comes back line for line" {
-  text = "# a\n" + to_the_sea + tabbed("\n1|a|b|c|d|e|0|f|g|h\n")
+  text = "# a\n" + to_the_sea + tabbed("1|a|b|c|d|e|0|f|g|h\n\n")
   added = each("", "\t", "\n", "\r", " ", "#", "0", "1", "-", ".", "+", "\u{feff}")
   for at in 0..text.size {
     for removed in 0..=1 {

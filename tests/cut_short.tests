@@ -43,11 +43,17 @@ test "being cut short comes before having no words, or heads that don't make one
   expect cut_line(one_word + tabbed(cut)) == 3
 }
 
+test "with two more line feeds, a cut text is read as it stands, or has its other fault" {
+  cut = each(up_to("Space"), up_to("No") + each("\n", "\r"))
+  expect phrases.read_conllu(cut + "\n\n")[0].links.items.map(item => item.text) == ["Go", "home"]
+  expect phrases.read_conllu(one_word + "# te\n\n") fails ReadError { line: 3, reason: :no_words }
+}
+
 test "a text that's cut at any byte is refused, unless the cut is between sentences" {
   line_end = each("\n", "\r\n")
   spare = each("", "\n", " \t\n")
   var text = "", sentences = List<phrases.Sentence>()
-  for plain in [one_word, go_home, to_the_sea + "# last\n\n", one_word] {
+  for plain in [one_word, go_home, to_the_sea.trim_end() + "\n# last\n\n", one_word] {
     sentence = plain.replace("\n", line_end)
     for size in 1..sentence.size {
       expect phrases.read_conllu(text + sentence[..size]) fails ReadError { .. }

@@ -46,6 +46,12 @@ test read_message {
   :no_words        => "line 7: the sentence that begins here has no words"
 }
 
+test "a sentence that may be cut short says what's missing" {
+  expect read_message(:cut_short)
+    == "line 7: the sentence that begins here may be cut short, "
+      + "since a blank line is missing after it"
+}
+
 test "a sentence that isn't a tree says why" {
   expect read_message(:not_a_tree(:cycle(2)))
     == "line 7: the heads don't make one tree: "

@@ -74,7 +74,7 @@ test "a saved record with a negative position isn't read" {
 test "extras keep the JSON that they have been saved in, and need every field" {
   saved = `{"kind_column":"xpos","words":[{"lines_before":["# x"],"lemma":"b","other_tag":"c",`
     + `"features":"e","label":"f","enhanced":"g","misc":"h"}],"lines_after":["# y"]}`
-  extras = phrases.read_conllu("# x\n1\ta\tb\tc\td\te\t0\tf\tg\th\n# y", :xpos)[0].extras
+  extras = phrases.read_conllu("# x\n1\ta\tb\tc\td\te\t0\tf\tg\th\n# y\n\n", :xpos)[0].extras
   expect json.encode(extras) == saved
   expect json.decode_strict<Extras>(saved) == extras
 

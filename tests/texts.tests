@@ -34,6 +34,7 @@ pub const dog_bites: Text = tabbed("""
   4|that|that|PRON|WDT|_|5|nsubj|_|_
   5|bites|bite|VERB|VBZ|_|2|acl:relcl|_|SpaceAfter=No
 
+
   """)
 
 // It has a range and an empty node.
@@ -44,6 +45,7 @@ pub const to_the_sea: Text = tabbed("""
   3|el|el|DET|_|_|4|det|_|_
   4|mar|mar|NOUN|_|_|1|obl|_|_
   4.1|voy|ir|VERB|_|_|_|_|1:conj|_
+
 
   """)
 
