@@ -199,6 +199,9 @@ For all inputs, as long as memory doesn't run out and std, such as its sort, doe
 - CoNLL-U that's read can always be written again, and then has the same lines, apart from blank
   lines and line ends. Its links also come back from groups and brackets with their record, unless
   your Map gives a kind with a tab or a line break, which can't be written.
+- If CoNLL-U that can be read is cut anywhere, what's left is either refused, or is read as the
+  first sentences of the whole text, unchanged. Those then have every line before the cut, apart
+  from blank ones.
 - Each column of CoNLL-U is written where it belongs, and each other line in its place.
 - Writing only fails for the reasons listed under Faults, and what a `WriteError` says of the
   sentence is true.

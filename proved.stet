@@ -102,6 +102,12 @@ pub proof fn cut_conllu_has_whole_sentences(text: Text, cut: Text, kind_column: 
     sentences.is_prefix_of(whole)
       and without_blanks(conllu.lines_of(sentences)) == without_blanks(lines_in(cut))
   }
+
+  if phrases.read_conllu(text, kind_column) returns whole
+      and phrases.read_conllu(cut, kind_column) returns sentences {
+    conllu.cutting_keeps_first_lines(text, cut)
+    conllu.lines_decide_sentences(sentences, whole, kind_column)
+  }
 }
 
 // A sentence's links come back from groups and brackets with their record, so its lines do too.

@@ -8,7 +8,7 @@ import ./faults {
 import ./item { Item }
 import ./links { Links, has_one_root, heads_decide_the_rest, is_ranked }
 
-part conllu_spec, proofs/conllu
+part conllu_spec, proofs/conllu, proofs/cutting
 
 pub fn read(text: Str, kind_column: KindColumn) -> List<Sentence> fails ReadError {
   claim every expected: List<Sentence> {
@@ -27,6 +27,9 @@ pub fn read(text: Str, kind_column: KindColumn) -> List<Sentence> fails ReadErro
     can_write_all(result, kind_column)
       and without_blanks(lines_of(result)) == without_blanks(lines_in(text))
   }
+
+  // A sentence ends just where the text has a blank line, with a line feed of its own.
+  claim if succeeds { lines_of(result) == tidied(all_but_last(lines_in(text))) }
 
   check_start(text)
   read_lines(split_lines(text), kind_column)
@@ -49,12 +52,15 @@ fn read_lines(lines: [Str], kind_column: KindColumn) -> List<Sentence> fails Rea
   claim if succeeds {
     can_write_all(result, kind_column)
       and without_blanks(lines_of(result)) == without_blanks(bytes_of(lines))
+      and lines_of(result) == tidied(all_but_last(bytes_of(lines)))
   }
 
   var sentences = List<Sentence>(), at: Size = 0
   while at < lines.size {
     invariant at <= lines.size, can_write_all(sentences, kind_column)
     invariant without_blanks(lines_of(sentences)) == without_blanks(bytes_of(lines[..at]))
+    invariant lines_of(sentences) == tidied(all_but_last(bytes_of(lines)).first_items(at))
+    invariant at == 0 or is_spaces(lines[at - 1])
     invariant every expected: List<Sentence> {
       if are_written(lines, expected, kind_column) {
         sentences.is_prefix_of(expected) and is_between(at, expected, sentences.size)
@@ -78,7 +84,10 @@ fn read_lines(lines: [Str], kind_column: KindColumn) -> List<Sentence> fails Rea
       fail ReadError { line: fault + 1, reason }
     }
 
-    prove bytes_of(lines[..at]) == bytes_of(lines[..start]) + lines_from(sentence, 0)
+    at += 1  // This skips its blank line.
+    proof sentence_is_tidied(all_but_last(bytes_of(lines)), start, at - 1)
+    prove bytes_of(lines[..at])
+      == bytes_of(lines[..start]) + lines_from(sentence, 0) + [lines[at - 1].bytes]
     prove lines_of(sentences + [sentence]) == lines_of(sentences) + lines_from(sentence, 0) + [[]]
     sentences.push(sentence)
   }
@@ -96,11 +105,15 @@ fn read_sentence(lines: [Str], edit at: Size, kind_column: KindColumn) -> Senten
     old at < at
       and can_write(result, kind_column)
       and lines_from(result, 0) == bytes_of(lines[old at..at])
+      and (every k in old at..at { not is_spaces(lines[k]) })
+      and at + 1 < lines.size
+      and is_spaces(lines[at])
   }
 
   claim every expected: Sentence {
     if can_write(expected, kind_column)
-        and has_lines(lines, old at, lines_from(expected, 0) + [[]]) {
+        and has_lines(lines, old at, lines_from(expected, 0) + [[]])
+        and old at + lines_from(expected, 0).size + 1 < lines.size {
       succeeds and result == expected and at == old at + lines_from(expected, 0).size
     }
   }
@@ -110,6 +123,7 @@ fn read_sentence(lines: [Str], edit at: Size, kind_column: KindColumn) -> Senten
   while at < lines.size and not is_blank(lines[at]) {
     invariant heads.size == items.size, words.size == items.size
     invariant old at <= at - extra_lines.size, are_asides(lines, at - extra_lines.size, extra_lines)
+    invariant every k in old at..at { not is_spaces(lines[k]) }
     invariant every item in items { can_write_item(item) }
     invariant every word in words { can_write_word(word) }
 

@@ -11,6 +11,18 @@ spec fn without_return(line: [u8]) -> [u8] {
 
 pub spec fn without_blanks(lines: [[u8]]) -> [[u8]] { lines.filter(line => not is_spaces(line)) }
 
+// Of a text's lines, these are the ones that end with a line feed.
+spec fn all_but_last(lines: [[u8]]) -> [[u8]] { lines[..max(lines.size - 1, 0)] }
+
+// Leaves out the spare blank lines, and empties each one that ends a sentence.
+spec fn tidied(lines: [[u8]]) -> [[u8]] {
+  last = lines.last() else return []
+  before = lines[..lines.size - 1]
+  if not is_spaces(last) { return tidied(before) + [last] }
+  if before.last() is some(line) and not is_spaces(line) { return tidied(before) + [[]] }
+  tidied(before)
+}
+
 // A word's ten columns.
 spec fn columns_of(
   number: Int,

@@ -145,18 +145,16 @@ spec fn are_written(lines: [Str], sentences: [Sentence], kind_column: KindColumn
     and has_lines(lines, 0, lines_of(sentences) + [[]])
 }
 
-// Whether the position is after this many sentences, and at or before the start of the next one.
+// Whether the position is just after this many sentences, or is past the empty line that's last.
 spec fn is_between(at: Int, sentences: [Sentence], count: Int) -> Bool {
   0 <= count <= sentences.size and {
     next = lines_of(sentences[..count]).size
     next <= lines_of(sentences).size
-      and (at == next
-        or (count > 0 and at == next - 1)
-        or (count == sentences.size and at == next + 1))
+      and (at == next or (count == sentences.size and at == next + 1))
   }
 }
 
-// Between sentences there's a blank line, or else the next sentence begins.
+// After a sentence's blank line, the next sentence begins, or else the text ends.
 spec fn goes_on(lines: [Str], at: Int, sentences: [Sentence], count: Int) -> Bool {
   if 0 <= at < lines.size and is_between(at, sentences, count) {
     if is_spaces(lines[at]) {
@@ -164,7 +162,8 @@ spec fn goes_on(lines: [Str], at: Int, sentences: [Sentence], count: Int) -> Boo
     } else {
       count < sentences.size
         and has_lines(lines, at, lines_from(sentences[count], 0) + [[]])
-        and is_between(at + lines_from(sentences[count], 0).size, sentences, count + 1)
+        and at + lines_from(sentences[count], 0).size + 1 < lines.size
+        and is_between(at + lines_from(sentences[count], 0).size + 1, sentences, count + 1)
     }
   }
 }
