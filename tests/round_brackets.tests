@@ -68,6 +68,17 @@ test "a backslash doesn't hide a spelling" {
   expect phrases.write_brackets([tree]) == `(SYM \\-LRB-^o^-RRB-/)` + "\n"
 }
 
+test "a treebank's word doesn't gain a backslash before a spelling" {
+  expect texts_in(`(SYM \-LRB-^o^-RRB-/)` + "\n") == [`\(^o^)/`]
+  expect texts_in(`(SYM -LRB-\-RRB-)` + "\n") == [`(\)`]
+}
+
+test "a backslash is still doubled in a kind, and before another backslash" {
+  (tree, line) = (Tree.item(`\(`, `\\(`), `(\\\( \\\-LRB-)` + "\n")
+  expect phrases.write_brackets([tree]) == line
+  expect phrases.read_brackets(line) == [tree]
+}
+
 test "a spelling that isn't meant is broken up, so that it reads back" {
   expect texts_in(`(X (N -\\LRB-) (N a-\\RRB-b) (N -\\LRB-RRB-) (N -\\LRB-\\RRB-))` + "\n")
     == ["-LRB-", "a-RRB-b", "-LRB)", "-LRB-RRB-"]
