@@ -57,9 +57,13 @@ pub spec fn has_word(text: [u8], at: Int, word: [u8], role: Role) -> Bool {
     and ends_word.has(text[end])
 }
 
-// Whether this is a word that a treebank could have, with no blank, round bracket or backslash.
+// Whether this is a word that a treebank could have, with no blank or round bracket, and no
+// backslash at its end or before another.
 spec fn is_treebank_word(spelled: [u8]) -> Bool {
-  every byte in spelled { byte != '\\' and not ends_word.has(byte) }
+  every at, byte in spelled {
+    not ends_word.has(byte)
+      and if byte == '\\' { at + 1 < spelled.size and spelled[at + 1] != '\\' }
+  }
 }
 
 // What a treebank's word stands for.

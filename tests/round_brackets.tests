@@ -124,8 +124,9 @@ test "every short text reads back, and is written by the ticket's rule if that r
   }
 }
 
-test "every short word that has no backslash is spelled the same way again" {
-  for word in all_texts(["-", "LRB", "-RRB", "-LRB-", "é"], each(1..6)) {
+test "every short word is spelled the same way again, unless a backslash is last or doubled" {
+  for word in all_texts(["-", "LRB", "-RRB", "-LRB-", "é", `\`], each(1..6)) {
+    if word.ends_with(`\`) or word.contains(`\\`) { continue }
     line = "({word} {word})\n"
     expect phrases.write_brackets(phrases.read_brackets(line)) == line
   }

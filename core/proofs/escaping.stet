@@ -58,7 +58,7 @@ pub proof fn texts_are_written_without_brackets(word: [u8]) {
 
 // A kind such as -LRB- is written as it is.
 proof fn plain_kinds_are_left_alone(kind: [u8]) {
-  require every byte in kind { byte is not '(' | ')' | ' ' | '\\' }
+  require is_treebank_word(kind)
   decreases kind.size
   claim escaped(kind, :kind) == kind
 
