@@ -29,6 +29,8 @@
     kind has a backslash.
 14. If I cut sound CoNLL-U anywhere, it's either refused, or read as just the whole sentences before
     the cut.
+15. A treebank's word is written just as it was read, so long as it has no backslash at its end or
+    before a space, a round bracket or another backslash.
 
 ## Other rules
 Converting:
@@ -57,8 +59,6 @@ Reading and writing:
 - If a tree or a sentence is wrong both inside and as a whole, the fault inside is the one that's
   reported. So an unclosed tree, or heads that don't make one tree, are only reported if nothing
   else in that tree or sentence is wrong.
-- In brackets, a backslash before a text's round bracket is doubled, as it is in a kind. So the text
-  `\(` is written `\\-LRB-`, though `\-LRB-` reads as that too.
 - In brackets, a fault inside a tree is on the line of the first bracket or text that can't be
   there.
 - In CoNLL-U, a line of only spaces and tabs is blank.

@@ -116,7 +116,9 @@ itself, so `1\/2` is read and written untouched.
 **Round brackets** in an item's text are spelled as treebanks do. From left to right, `-LRB-` is
 read as `(` and `-RRB-` as `)`, even as part of a text, so `f(x)` is written `f-LRB-x-RRB-`. `\(`
 and `\)` are still read, and `-LSB-` and the like are ordinary text. Kinds are left alone: the tag
-`-LRB-` stays `-LRB-`, and a round bracket in a kind is written with a backslash.
+`-LRB-` stays `-LRB-`, and a round bracket in a kind is written with a backslash. A backslash just
+before a text's round bracket isn't doubled, so the text `\(` is written `\-LRB-`. `\\-LRB-` reads
+as that too.
 
 If a text really has `-LRB` or `-RRB` before a hyphen or a round bracket, two backslashes break up
 the spelling, so that it reads back. The text `-LRB-` is written `-\\LRB-`, which other tools won't
@@ -188,10 +190,11 @@ For all inputs, as long as memory doesn't run out and std, such as its sort, doe
   items (proved.stet).
 - Whatever is written in brackets reads back as the same trees. Whatever is written in CoNLL-U reads
   back, with the same kind column, as the same links and extras.
-- In brackets, a word that has no backslash is written just as it was read. In an item's text,
-  `-LRB-` is read as `(` and `-RRB-` as `)`, and in a kind they're left alone. Finding the words and
-  groups is only proved for trees that are laid out as `write_brackets` does it. For others, such as
-  a treebank's indented trees, it's only tested.
+- In brackets, a word is written just as it was read, so long as it has no backslash at its end or
+  before a space, a round bracket or another backslash. In such a word, `-LRB-` is read as `(` and
+  `-RRB-` as `)` if it's an item's text, and they're left alone if it's a kind. Finding the words
+  and groups is only proved for trees that are laid out as `write_brackets` does it. For others,
+  such as a treebank's indented trees, it's only tested.
 - No item's text is written in brackets with a round bracket in it, and a kind's round brackets get
   a backslash.
 - In either form, a text that begins with a byte order mark is refused at line 1, with

@@ -22,7 +22,8 @@ pub spec fn escaped(word: [u8], role: Role) -> [u8] {
 }
 
 // Spaces and a kind's brackets get a backslash. So does a backslash that's last, or is before one
-// of the four. In a text, two backslashes follow a hyphen that would be read as part of a bracket.
+// of those or another backslash. In a text, two backslashes follow a hyphen that would be read as
+// part of a bracket.
 spec fn first_escaped(word: [u8], role: Role) -> [u8] {
   require word.size > 0
 
@@ -33,6 +34,8 @@ spec fn first_escaped(word: [u8], role: Role) -> [u8] {
     if first == '-' and has_letters(word, 1) and word.size > 4 and word[4] is '-' | '(' | ')' {
       return ['-', '\\', '\\']
     }
+
+    if first == '\\' and word.size > 1 and word[1] is '(' | ')' { return ['\\'] }
   }
 
   is_escaped = first is '(' | ')' | ' '
@@ -176,6 +179,8 @@ fn spelling_of_first(rest: [u8]) -> Str? {
   match rest {
     ['(', ..] => "-LRB-"
     [')', ..] => "-RRB-"
+    // The bracket's spelling begins with a hyphen, so this can't be read as escaping it.
+    ['\\', '(' | ')', ..] => `\`
     // Written plainly, this hyphen would be read as the start of a bracket. It takes two
     // backslashes to say that it isn't, since one would stand for itself.
     ['-', 'L' | 'R', 'R', 'B', '-' | '(' | ')', ..] => `-\\`

@@ -120,7 +120,7 @@ fn texts_come_back(shape: TextShape, size: Int) -> Bool {
       )
     }
     :long_word => ("(N {`\\\ é\/`.repeat(size)})\n", word.replace("a", "é ".repeat(size)) + "\n")
-    :many_spellings => ("(N {`-LRB-x-RRB--\\LRB--LRB_`.repeat(size)})\n", "")
+    :many_spellings => ("(N {`-LRB-x-RRB--\\LRB--LRB_\-RRB-`.repeat(size)})\n", "")
     :long_comments => ("", "#\n".repeat(size) + word + "#\n".repeat(size) + "\n")
     :late_fault => {
       _ = phrases.read_brackets("(N a)\n".repeat(size) + "(G\n".repeat(size)) catch unclosed {

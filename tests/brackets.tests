@@ -1,6 +1,6 @@
 import phrases { Group, Item, ReadError, ReadReason, Tree, WriteError }
 import ./nested { Shape, all_shapes, in_brackets, sample }
-import ./texts { all_texts, slowly_escaped }
+import ./texts { all_texts, slowly_escaped, slowly_spelled }
 
 const treebank = "( (S (NP (DT the)\n  (NN dog)) (VP (VBD barked)) (. .)) )\n\n(UH yes)"
 
@@ -130,7 +130,7 @@ test "every short word is escaped by the rule, and reads back" {
   for word in all_texts(["(", ")", " ", `\`, "é"], each(1..6)) {
     tree = Tree.group(word, [Tree.item(word, word)])
     escaped = slowly_escaped(word)
-    spelled = escaped.replace(`\(`, "-LRB-").replace(`\)`, "-RRB-")
+    spelled = slowly_spelled(word)
     text = phrases.write_brackets([tree])
     expect text == "({escaped} ({escaped} {spelled}))\n"
     expect phrases.read_brackets(text) == [tree]

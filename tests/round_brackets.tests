@@ -1,7 +1,7 @@
 // A treebank's -LRB- and -RRB-.
 
 import phrases { ReadError, Rules, Sentence, Tree }
-import ./texts { all_texts, slowly_escaped, tabbed }
+import ./texts { all_texts, slowly_escaped, slowly_spelled, tabbed }
 
 const acme = "(NP (NNP Acme) (PRN (-LRB- -LRB-) (NNP Ohio) (-RRB- -RRB-)))\n"
 
@@ -64,8 +64,8 @@ test "other spellings are ordinary text" {
 
 test "a backslash doesn't hide a spelling" {
   tree = Tree.item("SYM", `\(^o^)/`)
-  expect phrases.read_brackets(`(SYM \-LRB-^o^-RRB-/)`) == [tree]
-  expect phrases.write_brackets([tree]) == `(SYM \\-LRB-^o^-RRB-/)` + "\n"
+  expect phrases.read_brackets(each(`(SYM \-LRB-^o^-RRB-/)`, `(SYM \\-LRB-^o^-RRB-/)`)) == [tree]
+  expect phrases.write_brackets([tree]) == `(SYM \-LRB-^o^-RRB-/)` + "\n"
 }
 
 test "a treebank's word doesn't gain a backslash before a spelling" {
@@ -118,7 +118,7 @@ test "every short text reads back, and is written by the ticket's rule if that r
     expect phrases.read_brackets(written) == [tree]
 
     escaped = slowly_escaped(word)
-    spelled = escaped.replace(`\(`, "-LRB-").replace(`\)`, "-RRB-")
+    spelled = slowly_spelled(word)
     expect written.starts_with("({escaped} ")
     expect (written == "({escaped} {spelled})\n") == (slowly_read(spelled, true) == word)
   }

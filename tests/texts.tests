@@ -22,6 +22,24 @@ pub fn slowly_escaped(word: Str) -> Text {
   escaped
 }
 
+// The rule for writing an item's text, which knows nothing of breaking up a spelling.
+pub fn slowly_spelled(word: Str) -> Text {
+  chars = word.char_list()
+  var spelled = ""
+  for at, char in chars {
+    is_doubled = at == chars.size - 1 or chars[at + 1] is ' ' | '\\'
+    spelled.add(match char {
+      '(' => "-LRB-"
+      ')' => "-RRB-"
+      ' ' => `\ `
+      '\\' if is_doubled => `\\`
+      else => "{char}"
+    })
+  }
+
+  spelled
+}
+
 // In the tests' CoNLL-U, | stands for a tab.
 pub fn tabbed(text: Str) -> Text { text.replace("|", "\t") }
 
