@@ -54,8 +54,8 @@ Converting:
 Reading and writing:
 - A line break is a line feed or a carriage return, and lines are counted by line feeds. Other
   characters, such as a no-break space or U+2028, are ordinary text.
-- A text that begins with a byte order mark is refused at line 1, in both forms, and the reason
-  names the mark. A mark anywhere else is an ordinary character.
+- A byte order mark that begins a line of CoNLL-U is named before any other fault in that line.
+  Inside a tree in brackets, a mark is an ordinary character even if it begins a line.
 - If a tree or a sentence is wrong both inside and as a whole, the fault inside is the one that's
   reported. So an unclosed tree, or heads that don't make one tree, are only reported if nothing
   else in that tree or sentence is wrong.

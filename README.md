@@ -143,11 +143,16 @@ links have now, with the kind in `extras.kind_column`. For links that have no ex
 **Faults.** Bad text is refused whole, by a `ReadError` that has the `reason` and the `line` of the
 first fault, counted from 1. For an unclosed tree, or a sentence that's cut short, has no words or
 has heads that don't make one tree, that's the line where it begins. A fault in one of a sentence's
-lines comes before those three, which come in that order. A text that begins with a byte order mark is
-refused at line 1, with `:byte_order_mark`. Writing refuses an item whose kind or text is empty, a
-tab or a line break in any kind or text, and extras that are damaged or are for another number of
-items. It also refuses sentences with different kind columns in one text. Its `WriteError` has the
-`sentence`, and a `reason` that names the item or group. Those are positions, so they count from 0.
+lines comes before those three, which come in that order.
+
+A text that begins with a byte order mark is refused at line 1, with `:byte_order_mark`. A later
+mark, as in joined files, is refused at its own line with `:stray_mark` if it begins a line of
+CoNLL-U or stands outside any tree in brackets. Anywhere else, it's an ordinary character.
+
+Writing refuses an item whose kind or text is empty, a tab or a line break in any kind or text, and
+extras that are damaged or are for another number of items. It also refuses sentences with different
+kind columns in one text. Its `WriteError` has the `sentence`, and a `reason` that names the item or
+group. Those are positions, so they count from 0.
 
 **JSON.** Records, extras, rules, items and groups can be saved as JSON. Read them with
 `json.decode_strict`. Plain `json.decode` skips a misspelled name, so a table whose `by_kind` is
@@ -224,12 +229,13 @@ checks let through no other answers than these:
   in an item's text.
 - That bad brackets are refused.
 - The errors' messages, which fault is named when an input has several, and a `ReadError`'s line and
-  reason, except for a byte order mark.
+  reason, except for a byte order mark at the start.
 
-Brackets are tried on every short text, and CoNLL-U on many one-character changes to a sample. Short
-words made of backslashes, brackets and parts of `-LRB-` and `-RRB-` are compared with plain models
-of reading and writing, which also show that a spelling is only broken up where it wouldn't read
-back.
+Brackets are tried on every short text, and CoNLL-U on many one-character changes to a sample, and
+on a sample that's cut at every byte. A byte order mark is tried at every place in short texts of
+both forms. Short words made of backslashes, brackets and parts of `-LRB-` and `-RRB-` are compared
+with plain models of reading and writing, which also show that a spelling is only broken up where it
+wouldn't read back.
 
 The conversions are also compared with slow, plain models, on every tree of up to 8 items and
 groups, every tree of links on up to 6 items, and larger generated ones. Printing is compared on the

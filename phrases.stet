@@ -186,7 +186,8 @@ pub fn lower(links: Links, lifts: [Lift]) -> Links fails WrongRecord {
 pub fn read_brackets(text: Str) -> List<Tree> fails ReadError {
   claim never panics
   claim terminates
-  claim (fails ReadError { line: 1, reason: :byte_order_mark }) == text.starts_with("\u{feff}")
+  claim (fails ReadError { reason: :byte_order_mark, .. }) == text.starts_with("\u{feff}")
+  claim if fails ReadError { line, reason: :byte_order_mark } { line == 1 }
 
   brackets.read(text)
 }
@@ -209,7 +210,8 @@ pub fn write_brackets(trees: [Tree]) -> Text fails WriteError {
 pub fn read_conllu(text: Str, kind_column: KindColumn = :upos) -> List<Sentence> fails ReadError {
   claim never panics
   claim terminates
-  claim (fails ReadError { line: 1, reason: :byte_order_mark }) == text.starts_with("\u{feff}")
+  claim (fails ReadError { reason: :byte_order_mark, .. }) == text.starts_with("\u{feff}")
+  claim if fails ReadError { line, reason: :byte_order_mark } { line == 1 }
 
   conllu.read(text, kind_column)
 }

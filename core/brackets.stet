@@ -2,8 +2,8 @@
 
 import ./escaping { ends_word, escaped, has_word, read_word, write_word }
 import ./faults {
-  ReadError, ReadReason, WriteError, WriteReason, can_write_item, check_items, check_start,
-  has_break, is_unbroken,
+  ReadError, ReadReason, WriteError, WriteReason, begins_with_mark, can_write_item, check_items,
+  check_start, has_break, is_unbroken,
 }
 import ./item { Item }
 import ./tree { Group, Tree, are_nested }
@@ -92,6 +92,8 @@ fn read_tree(text: Str, edit at: Size) -> Tree fails ReadReason {
       }
     }
   }
+
+  if begins_with_mark(text.bytes[at..]) { fail :stray_mark }
 
   spec var done = 0
   var items = List<Item>(), groups = List<Group>(), open = List<OpenGroup>()

@@ -2,8 +2,8 @@
 
 import ./extras { Extras, KindColumn, Sentence, WordExtras }
 import ./faults {
-  ReadError, ReadReason, WriteError, WriteReason, can_write_item, check_items, check_start,
-  has_break, is_unbroken, is_filled,
+  ReadError, ReadReason, WriteError, WriteReason, begins_with_mark, can_write_item, check_items,
+  check_start, has_break, is_unbroken, is_filled,
 }
 import ./item { Item }
 import ./links { Links, has_one_root, heads_decide_the_rest, is_ranked }
@@ -239,6 +239,7 @@ fn read_word(
     }
   }
 
+  if begins_with_mark(line) { fail :stray_mark }
   if line.has('\r') { fail :stray_return }
   columns = line.split('\t').list()
   [id, text, lemma, upos, xpos, features, head, label, enhanced, misc] =

@@ -7,8 +7,9 @@ import ./links { LinksError }
 pub data ReadError { line: Int, reason: ReadReason }
 
 pub type ReadReason =
-  // In either form.
+  // In either form. The first is a mark at the start of the text, and the second is a later one.
   | byte_order_mark
+  | stray_mark
   // In brackets.
   | unclosed_tree
   | stray_bracket
@@ -34,6 +35,7 @@ ReadReason is Shown {
   fn text(self) -> Text {
     match self {
       :byte_order_mark => "the text begins with a byte order mark, so save it without one"
+      :stray_mark => "there's a byte order mark here, perhaps where files were joined"
       :unclosed_tree => "the tree that begins here is never closed"
       :stray_bracket => "this bracket closes nothing"
       :stray_text => "a text needs brackets and a kind of its own"
@@ -54,8 +56,10 @@ ReadReason is Shown {
 
 // CoNLL-U that lost a byte order mark wouldn't come back line for line, so neither form skips one.
 pub fn check_start(text: Str) fails ReadError {
-  if text.starts_with("\u{feff}") { fail ReadError { line: 1, reason: :byte_order_mark } }
+  if begins_with_mark(text) { fail ReadError { line: 1, reason: :byte_order_mark } }
 }
+
+pub fn begins_with_mark(text: [u8]) -> Bool { text.starts_with("\u{feff}") }
 
 // sentence is a position in the list that was to be written.
 pub data WriteError { sentence: Size, reason: WriteReason }

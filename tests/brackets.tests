@@ -76,8 +76,9 @@ test "a byte order mark at the start is refused by name, whatever follows" {
   expect phrases.read_brackets(text) fails ReadError { line: 1, reason: :byte_order_mark }
 }
 
-test "a byte order mark elsewhere is an ordinary character" {
-  expect fault("\u{feff}(N a)") == (2, :stray_text)
+test "a later byte order mark is named outside a tree, and is an ordinary character inside one" {
+  expect fault("\u{feff}(N a)") == (2, :stray_mark)
+  expect fault("(S (N a)\n\u{feff}(N b))") == (3, :stray_text)
   expect unescaped("\u{feff}a") == "\u{feff}a"
 }
 

@@ -91,7 +91,7 @@ test fault_with {
   "= 1\n", "= 1\n1-2|ab\n"                 => (2, :column_count(2))
   "= 1\n", "= 1\n0.1|a||_|_|_|_|_|_|_\n"   => (2, :empty_column(3))
   "# sent", "\u{feff}# sent"               => (1, :byte_order_mark)
-  "1|a", "\u{feff}1|a"                     => (2, :wrong_number(1))
+  "1|a", "\u{feff}1|a"                     => (2, :stray_mark)
   "2|dog", "#|a comment\n2|dog"            => none
 }
 

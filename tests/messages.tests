@@ -33,6 +33,7 @@ fn read_message(reason: ReadReason) -> Text { "{ReadError { line: 7, reason }}" 
 
 test read_message {
   :byte_order_mark => "line 7: the text begins with a byte order mark, so save it without one"
+  :stray_mark      => "line 7: there's a byte order mark here, perhaps where files were joined"
   :unclosed_tree   => "line 7: the tree that begins here is never closed"
   :stray_bracket   => "line 7: this bracket closes nothing"
   :stray_text      => "line 7: a text needs brackets and a kind of its own"
