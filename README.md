@@ -113,6 +113,11 @@ tabs and line breaks only separate, and each tree is written on one line. In a k
 backslash before a round bracket, a space or a backslash stands for that character. Any other is
 itself, so `1\/2` is read and written untouched.
 
+So a treebank that doesn't escape its backslashes is misread, and the text can't show which was
+meant. `(N \\server\share)` loses one, and `(S (NFP :\))` is refused as never closed. To get round
+it, double every backslash before reading. The exception is a text that has `-\LRB-` or `-\RRB-` in
+it. Leave that backslash single, since two there would break up a spelling (below) and be dropped.
+
 **Round brackets** in an item's text are spelled as treebanks do. From left to right, `-LRB-` is
 read as `(` and `-RRB-` as `)`, even as part of a text, so `f(x)` is written `f-LRB-x-RRB-`. `\(`
 and `\)` are still read, and `-LSB-` and the like are ordinary text. Kinds are left alone: the tag

@@ -43,6 +43,22 @@ test unescaped {
   "a\u{a0}\u{c}\u{2028}b" => "a\u{a0}\u{c}\u{2028}b"
 }
 
+test "a treebank that doesn't escape its backslashes is misread, unless they're doubled first" {
+  expect unescaped(`\\server\share`) == `\server\share`
+  expect fault(`(S (NFP :\))`) == (2, :unclosed_tree)
+
+  tree = phrases.read_brackets(`(X (N \\\\server\\share) (NFP :\\))` + "\n")[0]
+  expect tree.items.map(item => item.text) == [`\\server\share`, `:\`]
+}
+
+test "doubling keeps every backslash, unless that looks like a broken-up spelling" {
+  expect unescaped(`-\LRB-`.replace(`\`, `\\`)) == "-LRB-"
+  for word in all_texts(["-", "LRB", "-RRB-", `\`, "é"], each(1..7)) {
+    if word.contains(`-\LRB-`) { continue }
+    expect unescaped(word.replace(`\`, `\\`)).count(`\`) == word.count(`\`)
+  }
+}
+
 // The fault in a text that comes after a good first line.
 fn fault(rest: Str) -> (Int, ReadReason)? {
   _ = phrases.read_brackets("(N ok)\n{rest}") catch e { return (e.line, e.reason) }
