@@ -1,13 +1,7 @@
 # Notes
 
 ## Open questions about the spec
-- **How is an item written in brackets if its text really is `-LRB-`, or has that in it?** Older
-  CoNLL-U has such words. Written as it is, it would read back as `(`, against rules 9 and 10, and
-  refusing it would break rule 10. `-LRB(` has the same trouble, since `-LRB-LRB-` reads as `(LRB-`.
-  So here two backslashes break up a spelling that isn't meant: those texts are written `-\\LRB-`
-  and `-\\LRB-LRB-`, and likewise with `RRB`. The price is that `-\\LRB-` in a file no longer reads
-  as `-\LRB-`, but the package never wrote that text that way. One backslash wouldn't do: `\-LRB-`
-  is a treebank's `\(`, and `-\LRB-` and `-LRB\-` are how other texts are already written.
+None.
 
 ## Rules that must always hold
 1. My items come out as they went in, in the same order.
@@ -31,6 +25,8 @@
     the cut.
 15. A treebank's word is written just as it was read, so long as it has no backslash at its end or
     before a space, a round bracket or another backslash.
+16. Two backslashes break up a spelling that isn't meant. The texts `-LRB-` and `-LRB(` are written
+    `-\\LRB-` and `-\\LRB-LRB-`, and likewise with `RRB`, so that they read back.
 
 ## Other rules
 Converting:

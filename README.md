@@ -132,7 +132,8 @@ take for a bracket. So if older CoNLL-U has the word `-LRB-` for a bracket, chan
 **CoNLL-U.** A word's line has ten columns between tabs, none empty. Column 1 counts from 1, column
 2 is the text, and column 7 is the head's number, or 0 for the root. Nothing is escaped, and links
 that cross aren't lifted. Each sentence is written with one blank line after it. Reading also
-accepts CRLF, spare blank lines, and a text with no sentences.
+accepts CRLF, spare blank lines, and a text with no sentences. `_` is a kind like any other, so
+reading the wrong column gives no warning.
 
 Every sentence, the last too, needs a blank line after it, and that line needs its own line feed.
 Otherwise the text may have lost words, so it's refused with `:cut_short`. To read such a text that
@@ -143,7 +144,8 @@ you trust, add two line feeds to it. A cut between sentences can't be seen.
 just above it. Those after the last word are in `extras.lines_after`. Writing
 `Sentence { links, extras }` puts them back as they were, around the heads, texts and kinds that the
 links have now, with the kind in `extras.kind_column`. For links that have no extras,
-`Sentence.bare(links, kind_column)` fills the other columns with `_`.
+`Sentence.bare(links, kind_column)` fills the other columns with `_`. Extras from another sentence
+are accepted if it has as many words, so take care to keep each with its own links.
 
 **Faults.** Bad text is refused whole, by a `ReadError` that has the `reason` and the `line` of the
 first fault, counted from 1. For an unclosed tree, or a sentence that's cut short, has no words or
@@ -172,6 +174,9 @@ second or two. Two things can take longer:
   16,000. Build deep trees with `Tree.new`.
 - `to_links` compares a group's children with the kinds in its picks one by one, which matters if a
   pick lists thousands of kinds. Rules for other kinds of group cost nothing.
+
+Reading takes many times the text's size in memory. On a million words, that was 11 times for
+CoNLL-U and 14 for brackets. So split a large corpus between sentences, and read it in parts.
 
 ## What's proved
 For all inputs, as long as memory doesn't run out and std, such as its sort, does what it says:
