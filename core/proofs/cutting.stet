@@ -37,11 +37,6 @@ pub proof fn cutting_keeps_first_lines(text: [u8], cut: [u8]) {
   if cut.find_last('\n') is some(at) {
     parts_join(cut[..at], '\n', cut[at + 1..])
     parts_join(cut[..at], '\n', text[at + 1..])
-    prove cut == cut[..at] + ['\n'] + cut[at + 1..]
-    prove text == cut[..at] + ['\n'] + text[at + 1..]
-    prove first == lines_in(cut[..at])
-  } else {
-    parts_one(cut, '\n')
   }
 
   tidying_keeps_first_lines(first, lines)
@@ -112,7 +107,6 @@ pub proof fn lines_decide_sentences(first: [Sentence], whole: [Sentence], kind_c
 
   if first.size > 0 {
     prove lines_of(first) == lines_from(first[0], 0) + [[]] + lines_of(first[1..])
-    prove whole.size > 0
     prove lines_of(whole) == lines_from(whole[0], 0) + [[]] + lines_of(whole[1..])
     lines_decide_words(lines_of(whole), first[0], whole[0], 0)
     lines_decide_sentences(first[1..], whole[1..], kind_column)
