@@ -158,8 +158,9 @@ CoNLL-U or stands outside any tree in brackets. Anywhere else, it's an ordinary 
 
 Writing refuses an item whose kind or text is empty, a tab or a line break in any kind or text, and
 extras that are damaged or are for another number of items. It also refuses sentences with different
-kind columns in one text. Its `WriteError` has the `sentence`, and a `reason` that names the item or
-group. Those are positions, so they count from 0.
+kind columns in one text, since no read would give back all their links. To merge them anyway, write
+them apart and join the texts. A `WriteError` has the `sentence`, and a `reason` that names the item
+or group. Those are positions, so they count from 0.
 
 **JSON.** Records, extras, rules, items and groups can be saved as JSON. Read them with
 `json.decode_strict`. Plain `json.decode` skips a misspelled name, so a table whose `by_kind` is
