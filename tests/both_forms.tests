@@ -22,6 +22,36 @@ test "a treebank's trees are written as CoNLL-U" {
     """)
 }
 
+// Takes brackets to CoNLL-U with the kinds in column 5, reads that by the given column, and goes
+// back to brackets with the record.
+fn through_conllu(brackets: Str, read_by: phrases.KindColumn) -> (Text, Text) {
+  var rules = Rules {}
+  rules.by_kind["S"] = [:first_of(["VP"])]
+  rules.by_kind["NP"] = [:last]
+  (links, record) = phrases.to_links(phrases.read_brackets(brackets)[0], rules)
+  conllu = phrases.write_conllu([Sentence.bare(links, :xpos)])
+  tree = phrases.restore_tree(phrases.read_conllu(conllu, read_by)[0].links, record)
+  (conllu, phrases.write_brackets([tree]))
+}
+
+const dog_barked = "( (S (NP (DT the) (NN dog)) (VP (VBD barked))))\n"
+
+test "a treebank's tree comes back from CoNLL-U with its record" {
+  (conllu, back) = through_conllu(dog_barked, :xpos)
+  expect back == dog_barked
+  expect conllu == tabbed("""
+    1|the|_|_|DT|_|2|_|_|_
+    2|dog|_|_|NN|_|3|_|_|_
+    3|barked|_|_|VBD|_|0|_|_|_
+
+
+    """)
+}
+
+test "reading the wrong kind column isn't refused, and every item's kind is then _" {
+  expect through_conllu(dog_barked, :upos).1 == "( (S (NP (_ the) (_ dog)) (VP (_ barked))))\n"
+}
+
 // Takes a sentence to brackets and back, with its record and its extras saved as JSON in between.
 fn through_brackets(sentence: Sentence) -> (Text, Sentence) {
   (tree, record) = phrases.to_tree(sentence.links, Map.of_pairs([("NOUN", "NP"), ("VERB", "S")]))

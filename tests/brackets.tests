@@ -87,6 +87,14 @@ test fault {
   "(N a) (N b)"           => none
 }
 
+test "lines are counted by line feeds, and not by carriage returns" {
+  expect phrases.read_brackets("(N a)\r\r(NP)") fails ReadError { line: 1, reason: :empty_brackets }
+  expect phrases.read_brackets("(N a)\r\n\r\n(NP)") fails ReadError {
+    line: 3,
+    reason: :empty_brackets,
+  }
+}
+
 test "a byte order mark at the start is refused by name, whatever follows" {
   text = "\u{feff}" + each("(N a)", "", "\n(N a)", "(N a b)")
   expect phrases.read_brackets(text) fails ReadError { line: 1, reason: :byte_order_mark }
@@ -141,6 +149,17 @@ test "what brackets can't hold is refused, with its sentence and its place" {
     sentence: 1,
     reason: :break_in_group(1),
   }
+}
+
+test "an item's fault comes before a later item's or a group's, and being empty before a tab" {
+  two_items = Tree.group("G\t", [Tree.item("N", "a\tb"), Tree.item("N", "")])
+  expect phrases.write_brackets([two_items]) fails WriteError {
+    sentence: 0,
+    reason: :break_in_item(0),
+  }
+
+  one_item = Tree.group("G\t", [Tree.item("", "a\tb")])
+  expect phrases.write_brackets([one_item]) fails WriteError { sentence: 0, reason: :empty_item(0) }
 }
 
 test "every short word is escaped by the rule, and reads back" {

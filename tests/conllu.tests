@@ -95,6 +95,14 @@ test fault_with {
   "2|dog", "#|a comment\n2|dog"            => none
 }
 
+test "a line that has several faults is refused for the first of them" {
+  expect fault(tabbed("3|a\r||N|_|_|x|_|_\n\n")) == (1, :stray_return)
+  expect fault(tabbed("3|a||N|_|_|x|_|_\n\n")) == (1, :column_count(9))
+  expect fault(tabbed("3|a||N|_|_|x|_|_|_\n\n")) == (1, :empty_column(3))
+  expect fault(tabbed("3|a|_|N|_|_|x|_|_|_\n\n")) == (1, :wrong_number(1))
+  expect fault(tabbed("1|a|_|N|_|_|x|_|_|_\n\n")) == (1, :bad_head)
+}
+
 test "a byte order mark at the start is refused by name, whatever follows" {
   expect fault("\u{feff}" + each(to_the_sea, "", "\n" + dog_bites, "a\rb")) == (1, :byte_order_mark)
 }
@@ -128,6 +136,18 @@ test "extras go around the heads, texts and kinds that the links have now" {
   links = Links.new([Item { kind: "K", text: "x y" }, Item { kind: "L", text: `(\)` }], [1, none])
   expect phrases.write_conllu([Sentence { links, extras }])
     == tabbed("1|x y|b|c|K|e|2|f|g|h\n2|(\\)|B|C|L|E|0|F|G|H\n\n")
+}
+
+test "a range's numbers aren't checked, and extras fit any links that have as many items" {
+  text =
+    tabbed("9-7|x|_|_|_|_|_|_|_|_\n1|dogs|dog|N|_|_|2|nsubj|_|_\n2|bark|bark|V|_|_|0|root|_|_\n\n")
+  sentences = phrases.read_conllu(text)
+  expect phrases.write_conllu(sentences) == text
+
+  links = Links.new([Item { kind: "V", text: "Go" }, Item { kind: "ADV", text: "home" }], [none, 0])
+  expect phrases.write_conllu([Sentence { links, extras: sentences[0].extras }]) == tabbed(
+    "9-7|x|_|_|_|_|_|_|_|_\n1|Go|dog|V|_|_|0|nsubj|_|_\n2|home|bark|ADV|_|_|1|root|_|_\n\n"
+  )
 }
 
 test "without extras, the other columns are underscores" {
@@ -201,6 +221,30 @@ test "a damaged line is refused" {
   after.extras.lines_after.push(bad)
   expect write_fault([before]) == (0, :damaged_word(0))
   expect write_fault([after]) == (0, :damaged_lines_after)
+}
+
+test "a sentence that has several faults is refused for the first of them" {
+  sound = Sentence.bare(links_of([none]))
+  var sentence = Sentence.bare(links_of([none, 0]), :xpos)
+  sentence.links = Links.new([Item { kind: "N", text: "" }], [none])
+  sentence.extras.words[0].lemma = ""
+  sentence.extras.lines_after = ["x"]
+  expect write_fault([sound, sentence]) == (1, :other_kind_column)
+
+  sentence.extras.kind_column = :upos
+  expect write_fault([sound, sentence]) == (1, :wrong_extras_count)
+
+  sentence.extras.words.truncate(1)
+  expect write_fault([sound, sentence]) == (1, :empty_item(0))
+
+  sentence.links = sound.links
+  expect write_fault([sound, sentence]) == (1, :damaged_word(0))
+
+  sentence.extras.words[0].lemma = "_"
+  expect write_fault([sound, sentence]) == (1, :damaged_lines_after)
+
+  sentence.extras.lines_after = []
+  expect write_fault([sound, sentence]) is none
 }
 
 test "a text with any one change is refused, or comes back line for line" {

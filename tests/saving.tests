@@ -65,6 +65,12 @@ test "a strict read refuses a misspelled name, and accepts what was saved" {
   expect json.decode_strict<TreeRecord>(json.encode(record)) == record
 }
 
+test "a saved spine may leave out its fields, even in a strict read" {
+  record = json.decode_strict<TreeRecord>(`{"spines":[{},{"kinds":["NP"]}]}`)
+  links = Links.new([Item { kind: "D", text: "the" }, Item { kind: "N", text: "dog" }], [1, none])
+  expect "{phrases.restore_tree(links, record)}" == "(NP (D the) (N dog))"
+}
+
 // The proofs take it that no position is negative.
 test "a saved record with a negative position isn't read" {
   expect json.try_decode<LinksRecord>(`{"leaders": [-1], "lifts": []}`) is none
