@@ -12,7 +12,9 @@ must not panic
 import json { Json }
 import ./core/brackets
 import ./core/building
-import ./core/conllu
+import ./core/conllu_reader
+import ./core/conllu_spec { can_write_all, ended, lines_of }
+import ./core/conllu_writer
 import ./core/extras
 import ./core/faults
 import ./core/grouping
@@ -213,7 +215,7 @@ pub fn read_conllu(text: Str, kind_column: KindColumn = :upos) -> List<Sentence>
   claim (fails ReadError { reason: :byte_order_mark, .. }) == text.starts_with("\u{feff}")
   claim if fails ReadError { line, reason: :byte_order_mark } { line == 1 }
 
-  conllu.read(text, kind_column)
+  conllu_reader.read(text, kind_column)
 }
 
 // Writes each sentence's links with its extras around them. For links that have no extras, use
@@ -223,12 +225,12 @@ pub fn write_conllu(sentences: [Sentence]) -> Text fails WriteError {
   claim never panics
   claim terminates
   claim succeeds
-    == (sentences.is_empty() or conllu.can_write_all(sentences, sentences[0].extras.kind_column))
-  claim if succeeds { result == conllu.ended(conllu.lines_of(sentences)) }
+    == (sentences.is_empty() or can_write_all(sentences, sentences[0].extras.kind_column))
+  claim if succeeds { result == ended(lines_of(sentences)) }
   claim if fails WriteError { sentence, reason } {
     sentence < sentences.size
-      and conllu.describes(reason, sentences[sentence], sentences[0].extras.kind_column)
+      and conllu_spec.describes(reason, sentences[sentence], sentences[0].extras.kind_column)
   }
 
-  conllu.write(sentences)
+  conllu_writer.write(sentences)
 }

@@ -1,6 +1,7 @@
 // The laws about two calls. This file is only here for its proofs, and users can't import it.
 
-import ./core/conllu { lines_in, without_blanks }
+import ./core/conllu_reader
+import ./core/conllu_spec { lines_in, lines_of, without_blanks }
 import ./core/faults { is_unbroken }
 import ./core/grouping { have_same_ranges }
 import ./core/lifting
@@ -88,7 +89,7 @@ pub proof fn conllu_comes_back(text: Text, kind_column: KindColumn) {
   }
 
   if phrases.read_conllu(text, kind_column) returns sentences {
-    conllu.written_lines_split(sentences, kind_column)
+    conllu_reader.written_lines_split(sentences, kind_column)
   }
 }
 
@@ -100,13 +101,13 @@ pub proof fn cut_conllu_has_whole_sentences(text: Text, cut: Text, kind_column: 
   claim if phrases.read_conllu(text, kind_column) returns whole
       and phrases.read_conllu(cut, kind_column) returns sentences {
     sentences.is_prefix_of(whole)
-      and without_blanks(conllu.lines_of(sentences)) == without_blanks(lines_in(cut))
+      and without_blanks(lines_of(sentences)) == without_blanks(lines_in(cut))
   }
 
   if phrases.read_conllu(text, kind_column) returns whole
       and phrases.read_conllu(cut, kind_column) returns sentences {
-    conllu.cutting_keeps_first_lines(text, cut)
-    conllu.lines_decide_sentences(sentences, whole, kind_column)
+    conllu_reader.cutting_keeps_first_lines(text, cut)
+    conllu_reader.lines_decide_sentences(sentences, whole, kind_column)
   }
 }
 

@@ -1,6 +1,8 @@
 // What CoNLL-U is, for the claims about reading and writing it.
 
-part of conllu
+import ./extras { KindColumn, Sentence, WordExtras }
+import ./faults { WriteReason, can_write_item, is_filled }
+import ./item { Item }
 
 // A text's lines, without their ends.
 pub spec fn lines_in(text: [u8]) -> [[u8]] { text.parts('\n').map(line => without_return(line)) }
@@ -12,10 +14,10 @@ spec fn without_return(line: [u8]) -> [u8] {
 pub spec fn without_blanks(lines: [[u8]]) -> [[u8]] { lines.filter(line => not is_spaces(line)) }
 
 // Of a text's lines, these are the ones that end with a line feed.
-spec fn all_but_last(lines: [[u8]]) -> [[u8]] { lines[..max(lines.size - 1, 0)] }
+pub spec fn all_but_last(lines: [[u8]]) -> [[u8]] { lines[..max(lines.size - 1, 0)] }
 
 // Leaves out the spare blank lines, and empties each one that ends a sentence.
-spec fn tidied(lines: [[u8]]) -> [[u8]] {
+pub spec fn tidied(lines: [[u8]]) -> [[u8]] {
   last = lines.last() else return []
   before = lines[..lines.size - 1]
   if not is_spaces(last) { return tidied(before) + [last] }
@@ -24,7 +26,7 @@ spec fn tidied(lines: [[u8]]) -> [[u8]] {
 }
 
 // A word's ten columns.
-spec fn columns_of(
+pub spec fn columns_of(
   number: Int,
   kind_column: KindColumn,
   item: Item,
@@ -45,12 +47,12 @@ spec fn columns_of(
   ]
 }
 
-spec fn head_number(head: Size?) -> Int {
+pub spec fn head_number(head: Size?) -> Int {
   if head is some(at) { at + 1 } else { 0 }
 }
 
 // The lines of a sentence's words from a position on, with the other lines around them.
-spec fn lines_from(sentence: Sentence, at: Int) -> [[u8]] {
+pub spec fn lines_from(sentence: Sentence, at: Int) -> [[u8]] {
   decreases sentence.links.items.size - at
 
   if not 0 <= at < min(sentence.links.items.size, sentence.extras.words.size) {
@@ -62,9 +64,9 @@ spec fn lines_from(sentence: Sentence, at: Int) -> [[u8]] {
     + lines_from(sentence, at + 1)
 }
 
-spec fn as_bytes(lines: [Text]) -> [[u8]] { lines.map(line => line.bytes) }
+pub spec fn as_bytes(lines: [Text]) -> [[u8]] { lines.map(line => line.bytes) }
 
-spec fn columns_at(sentence: Sentence, at: Int) -> [[u8]] {
+pub spec fn columns_at(sentence: Sentence, at: Int) -> [[u8]] {
   require 0 <= at < min(sentence.links.items.size, sentence.extras.words.size)
 
   Sentence { links, extras } = sentence
@@ -78,7 +80,7 @@ pub spec fn lines_of(sentences: [Sentence]) -> [[u8]] {
 
 pub spec fn ended(lines: [[u8]]) -> [u8] { lines.flat_map(line => line + ['\n']) }
 
-spec fn can_write(sentence: Sentence, kind_column: KindColumn) -> Bool {
+pub spec fn can_write(sentence: Sentence, kind_column: KindColumn) -> Bool {
   Sentence { links, extras } = sentence
   extras.kind_column == kind_column
     and extras.words.size == links.items.size
@@ -91,7 +93,7 @@ pub spec fn can_write_all(sentences: [Sentence], kind_column: KindColumn) -> Boo
   every sentence in sentences { can_write(sentence, kind_column) }
 }
 
-spec fn can_write_word(word: WordExtras) -> Bool {
+pub spec fn can_write_word(word: WordExtras) -> Bool {
   (every line in word.lines_before { is_aside(line) })
     and is_filled(word.lemma)
     and is_filled(word.other_tag)
@@ -113,14 +115,14 @@ pub spec fn describes(reason: WriteReason, sentence: Sentence, kind_column: Kind
   }
 }
 
-spec fn is_one_line(line: [u8]) -> Bool { not line.has('\n') and not line.has('\r') }
+pub spec fn is_one_line(line: [u8]) -> Bool { not line.has('\n') and not line.has('\r') }
 
-spec fn is_spaces(line: [u8]) -> Bool {
+pub spec fn is_spaces(line: [u8]) -> Bool {
   every byte in line { byte == ' ' or byte == '\t' }
 }
 
 // A comment, a range or an empty node.
-spec fn is_aside(line: [u8]) -> Bool {
+pub spec fn is_aside(line: [u8]) -> Bool {
   is_one_line(line)
     and (line.get(0) == '#' or {
       id = line.cut('\t').0
@@ -135,6 +137,6 @@ spec fn has_two_numbers(id: [u8], sign: u8) -> Bool {
   rest is some(second) and is_number(first) and is_number(second)
 }
 
-spec fn is_number(text: [u8]) -> Bool {
+pub spec fn is_number(text: [u8]) -> Bool {
   text.size > 0 and every byte in text { '0' <= byte <= '9' }
 }

@@ -1,6 +1,6 @@
 // Why a text that's cut can only be read as the first sentences of the whole.
 
-part of conllu
+part of conllu_reader
 
 proof fn filled_lines_are_kept(lines: [[u8]], start: Int, end: Int) {
   require 0 <= start <= end <= lines.size, every k in start..end { not is_spaces(lines[k]) }

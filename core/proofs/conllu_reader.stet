@@ -1,6 +1,6 @@
 // Why written lines read back.
 
-part of conllu
+part of conllu_reader
 
 spec fn bytes_of(lines: [Str]) -> [[u8]] { lines.map(line => line.bytes) }
 
