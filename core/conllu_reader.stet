@@ -83,12 +83,8 @@ fn read_lines(lines: [Str], kind_column: KindColumn) -> List<Sentence> fails Rea
       continue
     }
 
-    start = at
-    sentence = read_sentence(lines, edit at, kind_column) catch reason {
-      fault = if reason is :cut_short | :no_words | :not_a_tree(_) { start } else { at }
-      fail ReadError { line: fault + 1, reason }
-    }
-
+    spec start = at
+    sentence = read_sentence(lines, edit at, kind_column)
     at += 1  // This skips its blank line.
     proof sentence_is_tidied(all_but_last(bytes_of(lines)), start, at - 1)
     prove bytes_of(lines[..at])
@@ -100,12 +96,11 @@ fn read_lines(lines: [Str], kind_column: KindColumn) -> List<Sentence> fails Rea
   sentences
 }
 
-// Moves to the blank line after the sentence. If a line is at fault, it stops there.
-fn read_sentence(lines: [Str], edit at: Size, kind_column: KindColumn) -> Sentence
-    fails ReadReason {
+// Moves to the blank line after the sentence. A fault of the whole sentence is on its first line.
+fn read_sentence(lines: [Str], edit at: Size, kind_column: KindColumn) -> Sentence fails ReadError {
   proved require at <= lines.size, every line in lines { not line.has('\n') }
   claim at <= lines.size
-  claim never (fails ReadReason.byte_order_mark)
+  claim never (fails ReadError { reason: :byte_order_mark, .. })
   claim if succeeds {
     old at < at
       and can_write(result, kind_column)
@@ -116,89 +111,82 @@ fn read_sentence(lines: [Str], edit at: Size, kind_column: KindColumn) -> Senten
   }
 
   claim every expected: Sentence {
-    if can_write(expected, kind_column)
-        and has_lines(lines, old at, lines_from(expected, 0) + [[]])
+    if has_sentence(lines, old at, expected, kind_column)
         and old at + lines_from(expected, 0).size + 1 < lines.size {
       succeeds and result == expected and at == old at + lines_from(expected, 0).size
     }
   }
 
-  var items = List<Item>(), heads = List<Size?>(), words = List<WordExtras>()
-  var extra_lines = read_extra_lines(lines, edit at)
-  while at < lines.size and not is_blank(lines[at]) {
-    invariant heads.size == items.size, words.size == items.size
-    invariant old at <= at - extra_lines.size, are_asides(lines, at - extra_lines.size, extra_lines)
-    invariant every k in old at..at { not is_spaces(lines[k]) }
-    invariant every item in items { can_write_item(item) }
-    invariant every word in words { can_write_word(word) }
-
-    // Any sentence that begins with these words is written with the lines that have been read.
-    invariant every whole: Sentence {
-      if whole.extras.kind_column == kind_column and begins(whole, items, heads, words) {
-        lines_from(whole, 0)
-          == bytes_of(lines[old at..at - extra_lines.size]) + lines_from(whole, items.size)
-      }
-    }
-
-    invariant every expected: Sentence {
-      if can_write(expected, kind_column)
-          and has_lines(lines, old at, lines_from(expected, 0) + [[]]) {
-        begins(expected, items, heads, words)
-          and has_lines(lines, at - extra_lines.size, lines_from(expected, items.size) + [[]])
-          and at - extra_lines.size + lines_from(expected, items.size).size
-            == old at + lines_from(expected, 0).size
-      }
-    }
-
-    prove every expected: Sentence {
-      comes_next(lines, at - extra_lines.size, extra_lines, expected, items.size)
-    } by {
-      asides_end_alike(lines, at - extra_lines.size, extra_lines, expected, items.size)
-    }
-
-    spec from = at - extra_lines.size
-    (item, head, word) = read_word(lines[at], items.size + 1, kind_column, extra_lines)
-    prove bytes_of(lines[old at..at + 1])
-      == bytes_of(lines[old at..from]) + as_bytes(word.lines_before) + [lines[at].bytes]
-    items.push(item)
-    heads.push(head)
-    words.push(word)
-    at += 1
-    extra_lines = read_extra_lines(lines, edit at)
-  }
-
-  prove every expected: Sentence {
-    comes_next(lines, at - extra_lines.size, extra_lines, expected, items.size)
-  } by {
-    // As in the loop. Here it shows that a written sentence has no more words.
-    asides_end_alike(lines, at - extra_lines.size, extra_lines, expected, items.size)
-  }
-
-  prove every expected: Sentence {
-    if can_write(expected, kind_column)
-        and has_lines(lines, old at, lines_from(expected, 0) + [[]]) {
-      items == expected.links.items
-        and heads == expected.links.heads
-        and heads[expected.links.root] is none
-        and has_one_root(heads)
-        and is_ranked(heads, expected.links.depths)
-    }
-  }
+  line = at + 1
+  Draft { items, heads, words, asides } = take read_draft(lines, edit at, kind_column)
 
   // Only a blank line shows that no words were lost. The last of the lines won't do, since it has
   // no line feed.
-  if at + 1 >= lines.size { fail :cut_short }
-  if items.is_empty() { fail :no_words }
-  links = Links.new(items, heads) catch error { fail :not_a_tree(error) }
-  prove every expected: Sentence {
-    if links.items == expected.links.items and links.heads == expected.links.heads {
-      links == expected.links
-    }
-  } by {
-    heads_decide_the_rest(links, expected.links)
+  if at + 1 >= lines.size { fail ReadError { line, reason: :cut_short } }
+  if items.is_empty() { fail ReadError { line, reason: :no_words } }
+  links = Links.new(items, heads) catch error {
+    fail ReadError { line, reason: :not_a_tree(error) }
   }
 
-  Sentence { links, extras: Extras { kind_column, words, lines_after: extra_lines } }
+  prove every other: Links {
+    if links.items == other.items and links.heads == other.heads { links == other }
+  } by {
+    heads_decide_the_rest(links, other)
+  }
+
+  Sentence { links, extras: Extras { kind_column, words, lines_after: asides } }
+}
+
+// What a sentence's lines have said so far. The heads may not make a tree, and the asides are those
+// after the last word.
+data Draft {
+  items: List<Item> = [],
+  heads: List<Size?> = [],
+  words: List<WordExtras> = [],
+  asides: List<Text>,
+}
+
+// Reads up to the next blank line, or to the end. A fault in one line is on that line.
+fn read_draft(lines: [Str], edit at: Size, kind_column: KindColumn) -> Draft fails ReadError {
+  proved require at <= lines.size, every line in lines { not line.has('\n') }
+  claim at <= lines.size
+  claim never (fails ReadError { reason: :byte_order_mark, .. })
+  claim if succeeds {
+    result.is_read_from(lines, old at, at, kind_column)
+      and (at == lines.size or is_spaces(lines[at]))
+  }
+
+  claim every expected: Sentence {
+    if has_sentence(lines, old at, expected, kind_column) {
+      succeeds and result.is_all_of(expected) and at == old at + lines_from(expected, 0).size
+    }
+  }
+
+  var draft = Draft { asides: read_extra_lines(lines, edit at) }
+  while at < lines.size and not is_blank(lines[at]) {
+    invariant draft.is_read_from(lines, old at, at, kind_column)
+    invariant every expected: Sentence {
+      if has_sentence(lines, old at, expected, kind_column) {
+        draft.keeps_up_with(expected, lines, old at, at)
+      }
+    }
+
+    spec from = at - draft.asides.size
+    number = draft.items.size + 1
+    (item, head, word) = read_word(lines[at], number, kind_column, take draft.asides) catch reason {
+      fail ReadError { line: at + 1, reason }
+    }
+
+    prove bytes_of(lines[old at..at + 1])
+      == bytes_of(lines[old at..from]) + as_bytes(word.lines_before) + [lines[at].bytes]
+    draft.items.push(item)
+    draft.heads.push(head)
+    draft.words.push(word)
+    at += 1
+    draft.asides = read_extra_lines(lines, edit at)
+  }
+
+  draft
 }
 
 fn read_extra_lines(lines: [Str], edit at: Size) -> List<Text> {

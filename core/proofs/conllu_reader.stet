@@ -17,6 +17,58 @@ spec fn begins(sentence: Sentence, items: [Item], heads: [Size?], words: [WordEx
     and words.is_prefix_of(sentence.extras.words)
 }
 
+// Whether the sentence is written at this position, with its blank line.
+spec fn has_sentence(lines: [Str], at: Int, sentence: Sentence, kind_column: KindColumn) -> Bool {
+  can_write(sentence, kind_column) and has_lines(lines, at, lines_from(sentence, 0) + [[]])
+}
+
+// Whether the draft holds just what the lines from start to end say, and could be written again.
+spec fn Draft.is_read_from(
+  self,
+  lines: [Str],
+  start: Int,
+  end: Int,
+  kind_column: KindColumn,
+) -> Bool {
+  words_end = end - @asides.size
+  0 <= start <= words_end
+    and are_asides(lines, words_end, @asides)
+    and (every k in start..end { not is_spaces(lines[k]) })
+    and @heads.size == @items.size
+    and @words.size == @items.size
+    and (every item in @items { can_write_item(item) })
+    and (every word in @words { can_write_word(word) })
+    // Any sentence that begins with these words is written with the lines that have been read.
+    and every whole: Sentence {
+      if whole.extras.kind_column == kind_column and begins(whole, @items, @heads, @words) {
+        lines_from(whole, 0) == bytes_of(lines[start..words_end]) + lines_from(whole, @items.size)
+      }
+    }
+}
+
+// Whether the draft has the first words of a sentence that's written at start, and the rest of the
+// sentence's lines come next.
+spec fn Draft.keeps_up_with(self, sentence: Sentence, lines: [Str], start: Int, end: Int) -> Bool {
+  words_end = end - @asides.size
+  rest = lines_from(sentence, @items.size)
+  begins(sentence, @items, @heads, @words)
+    and has_lines(lines, words_end, rest + [[]])
+    and words_end + rest.size == start + lines_from(sentence, 0).size
+    and comes_next(lines, words_end, @asides, sentence, @items.size)
+}
+
+// Whether the draft has the whole sentence. Then its heads are sure to make a tree.
+spec fn Draft.is_all_of(self, sentence: Sentence) -> Bool {
+  Sentence { links, extras } = sentence
+  @items == links.items
+    and @heads == links.heads
+    and @words == extras.words
+    and @asides == extras.lines_after
+    and @heads[links.root] is none
+    and has_one_root(@heads)
+    and is_ranked(@heads, links.depths)
+}
+
 // Whether these are all the comments, ranges and empty nodes from a position on.
 spec fn are_asides(lines: [Str], from: Int, found: [Text]) -> Bool {
   end = from + found.size
@@ -86,6 +138,7 @@ spec fn comes_next(lines: [Str], from: Int, found: [Text], sentence: Sentence, a
 }
 
 proof fn asides_end_alike(lines: [Str], from: Int, found: [Text], sentence: Sentence, at: Int) {
+  about comes_next
   claim comes_next(lines, from, found, sentence, at)
 
   if can_write(sentence, sentence.extras.kind_column)
