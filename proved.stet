@@ -90,6 +90,7 @@ pub proof fn conllu_comes_back(text: Text, kind_column: KindColumn) {
 
   if phrases.read_conllu(text, kind_column) returns sentences {
     conllu_reader.written_lines_split(sentences, kind_column)
+    conllu_reader.only_blanks_are_lost(sentences, lines_in(text))
   }
 }
 
@@ -108,6 +109,7 @@ pub proof fn cut_conllu_has_whole_sentences(text: Text, cut: Text, kind_column: 
       and phrases.read_conllu(cut, kind_column) returns sentences {
     conllu_reader.cutting_keeps_first_lines(text, cut)
     conllu_reader.lines_decide_sentences(sentences, whole, kind_column)
+    conllu_reader.only_blanks_are_lost(sentences, lines_in(cut))
   }
 }
 

@@ -3,8 +3,8 @@
 import ./asides { is_extra_line }
 import ./conllu_spec {
   all_but_last, as_bytes, can_write, can_write_all, can_write_word, columns_at, columns_of, ended,
-  head_number, is_aside, is_number, is_one_line, is_spaces, lines_from, lines_in, lines_of, tidied,
-  without_blanks,
+  head_number, is_aside, is_number, is_one_line, is_spaces, keeps_lines, lines_from, lines_in,
+  lines_of, tidied, without_blanks,
 }
 import ./extras { Extras, KindColumn, Sentence, WordExtras }
 import ./faults {
@@ -29,12 +29,8 @@ pub fn read(text: Str, kind_column: KindColumn) -> List<Sentence> fails ReadErro
 
   // Nothing is lost, and all that's read can be written.
   claim if succeeds {
-    can_write_all(result, kind_column)
-      and without_blanks(lines_of(result)) == without_blanks(lines_in(text))
+    can_write_all(result, kind_column) and keeps_lines(result, lines_in(text))
   }
-
-  // A sentence ends just where the text has a blank line, with a line feed of its own.
-  claim if succeeds { lines_of(result) == tidied(all_but_last(lines_in(text))) }
 
   check_start(text)
   read_lines(split_lines(text), kind_column)
@@ -55,15 +51,12 @@ fn read_lines(lines: [Str], kind_column: KindColumn) -> List<Sentence> fails Rea
   }
 
   claim if succeeds {
-    can_write_all(result, kind_column)
-      and without_blanks(lines_of(result)) == without_blanks(bytes_of(lines))
-      and lines_of(result) == tidied(all_but_last(bytes_of(lines)))
+    can_write_all(result, kind_column) and keeps_lines(result, bytes_of(lines))
   }
 
   var sentences = List<Sentence>(), at: Size = 0
   while at < lines.size {
     invariant at <= lines.size, can_write_all(sentences, kind_column)
-    invariant without_blanks(lines_of(sentences)) == without_blanks(bytes_of(lines[..at]))
     invariant lines_of(sentences) == tidied(all_but_last(bytes_of(lines)).first_items(at))
     invariant at == 0 or is_spaces(lines[at - 1])
     invariant every expected: List<Sentence> {
@@ -87,8 +80,6 @@ fn read_lines(lines: [Str], kind_column: KindColumn) -> List<Sentence> fails Rea
     sentence = read_sentence(lines, edit at, kind_column)
     at += 1  // This skips its blank line.
     proof sentence_is_tidied(all_but_last(bytes_of(lines)), start, at - 1)
-    prove bytes_of(lines[..at])
-      == bytes_of(lines[..start]) + lines_from(sentence, 0) + [lines[at - 1].bytes]
     prove lines_of(sentences + [sentence]) == lines_of(sentences) + lines_from(sentence, 0) + [[]]
     sentences.push(sentence)
   }

@@ -13,6 +13,14 @@ spec fn without_return(line: [u8]) -> [u8] {
 
 pub spec fn without_blanks(lines: [[u8]]) -> [[u8]] { lines.filter(line => not is_spaces(line)) }
 
+// Whether the sentences have all of a text's lines but the spare blank ones, and each ends just
+// where the text has a blank line with a line feed of its own. So what follows the last line feed
+// has to be blank.
+pub spec fn keeps_lines(sentences: [Sentence], lines: [[u8]]) -> Bool {
+  lines_of(sentences) == tidied(all_but_last(lines))
+    and if lines.last() is some(last) { is_spaces(last) }
+}
+
 // Of a text's lines, these are the ones that end with a line feed.
 pub spec fn all_but_last(lines: [[u8]]) -> [[u8]] { lines[..max(lines.size - 1, 0)] }
 

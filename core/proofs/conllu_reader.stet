@@ -281,3 +281,17 @@ pub proof fn written_lines_split(sentences: [Sentence], kind_column: KindColumn)
   sentences_have_no_breaks(sentences, kind_column)
   ended_lines_split(lines_of(sentences))
 }
+
+proof fn tidying_only_changes_blanks(lines: [[u8]]) {
+  decreases lines.size
+  claim without_blanks(tidied(lines)) == without_blanks(lines)
+
+  if lines.size > 0 { tidying_only_changes_blanks(lines[..lines.size - 1]) }
+}
+
+pub proof fn only_blanks_are_lost(sentences: [Sentence], lines: [[u8]]) {
+  require keeps_lines(sentences, lines)
+  claim without_blanks(lines_of(sentences)) == without_blanks(lines)
+
+  tidying_only_changes_blanks(all_but_last(lines))
+}
