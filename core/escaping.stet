@@ -21,25 +21,38 @@ pub spec fn escaped(word: [u8], role: Role) -> [u8] {
   if word.is_empty() { [] } else { first_escaped(word, role) + escaped(word[1..], role) }
 }
 
-// Spaces and a kind's brackets get a backslash. So does a backslash that's last, or is before one
-// of those or another backslash. In a text, two backslashes follow a hyphen that would be read as
-// part of a bracket.
+// How the first byte is written, which may depend on those after it.
 spec fn first_escaped(word: [u8], role: Role) -> [u8] {
   require word.size > 0
 
-  first = word[0]
-  if role == :text {
-    if first == '(' { return ['-', 'L', 'R', 'B', '-'] }
-    if first == ')' { return ['-', 'R', 'R', 'B', '-'] }
-    if first == '-' and has_letters(word, 1) and word.size > 4 and word[4] is '-' | '(' | ')' {
-      return ['-', '\\', '\\']
-    }
+  if role == :kind { first_of_kind(word) } else { first_of_text(word) }
+}
 
-    if first == '\\' and word.size > 1 and word[1] is '(' | ')' { return ['\\'] }
+// Spaces and round brackets get a backslash. So does a backslash that's last, or is before one of
+// those or another backslash.
+spec fn first_of_kind(kind: [u8]) -> [u8] {
+  require kind.size > 0
+
+  first = kind[0]
+  is_escaped = first is '(' | ')' | ' '
+    or (first == '\\' and (kind.size == 1 or kind[1] is '(' | ')' | ' ' | '\\'))
+  if is_escaped { ['\\', first] } else { [first] }
+}
+
+// Round brackets are spelled, and two backslashes follow a hyphen that would be read as part of a
+// spelling. Spaces get a backslash. So does a backslash that's last, or is before a space or
+// another backslash.
+spec fn first_of_text(text: [u8]) -> [u8] {
+  require text.size > 0
+
+  first = text[0]
+  if first == '(' { return ['-', 'L', 'R', 'B', '-'] }
+  if first == ')' { return ['-', 'R', 'R', 'B', '-'] }
+  if first == '-' and has_letters(text, 1) and text.size > 4 and text[4] is '-' | '(' | ')' {
+    return ['-', '\\', '\\']
   }
 
-  is_escaped = first is '(' | ')' | ' '
-    or (first == '\\' and (word.size == 1 or word[1] is '(' | ')' | ' ' | '\\'))
+  is_escaped = first == ' ' or (first == '\\' and (text.size == 1 or text[1] is ' ' | '\\'))
   if is_escaped { ['\\', first] } else { [first] }
 }
 
@@ -154,36 +167,49 @@ pub fn write_word(edit out: Text, word: Str, role: Role) {
       == old out + escaped(word, role)
 
     if not may_change.has(word[at]) { continue }
-    needs_escape = if word[at] == '\\' {
-      at + 1 == word.size or escapable.has(word[at + 1])
-    } else {
-      escapable.has(word[at])
-    }
-
-    if role == :text and spelling_of_first(word.bytes[at..]) is some(spelling) {
-      out.add(word[from..at])
-      out.add(spelling)
-      from = at + 1
-    } else if needs_escape {
-      out.add(word[from..at])
-      out.push('\\')
-      from = at
+    rest = word.bytes[at..]
+    escape = if role == :kind { escape_in_kind(rest) } else { escape_in_text(rest) }
+    match escape {
+      :plain => {}
+      :backslash => {
+        out.add(word[from..at])
+        out.push('\\')
+        from = at
+      }
+      :spelled(spelling) => {
+        out.add(word[from..at])
+        out.add(spelling)
+        from = at + 1
+      }
     }
   }
 
   out.add(word[from..])
 }
 
-// How this part of a text has its first character spelled, if it isn't as a kind's would be.
-fn spelling_of_first(rest: [u8]) -> Str? {
+// A byte is written as it is, or after a backslash, or is replaced by a spelling.
+type Escape = plain | backslash | spelled(Str)
+
+// How the first byte of this part of a kind is written.
+fn escape_in_kind(rest: [u8]) -> Escape {
   match rest {
-    ['(', ..] => "-LRB-"
-    [')', ..] => "-RRB-"
-    // The bracket's spelling begins with a hyphen, so this can't be read as escaping it.
-    ['\\', '(' | ')', ..] => `\`
-    // Written plainly, this hyphen would be read as the start of a bracket. It takes two
+    ['(' | ')' | ' ', ..] => :backslash
+    ['\\'] | ['\\', '(' | ')' | ' ' | '\\', ..] => :backslash
+    else => :plain
+  }
+}
+
+// How the first byte of this part of a text is written.
+fn escape_in_text(rest: [u8]) -> Escape {
+  match rest {
+    ['(', ..] => :spelled("-LRB-")
+    [')', ..] => :spelled("-RRB-")
+    [' ', ..] => :backslash
+    // A backslash is safe before a round bracket, whose spelling begins with a hyphen.
+    ['\\'] | ['\\', ' ' | '\\', ..] => :backslash
+    // Written plainly, this hyphen would be read as the start of a spelling. It takes two
     // backslashes to say that it isn't, since one would stand for itself.
-    ['-', 'L' | 'R', 'R', 'B', '-' | '(' | ')', ..] => `-\\`
-    else => none
+    ['-', 'L' | 'R', 'R', 'B', '-' | '(' | ')', ..] => :spelled(`-\\`)
+    else => :plain
   }
 }
