@@ -1,7 +1,7 @@
 import json
 import phrases { Extras, Links, LinksRecord, Rules, Sentence }
-import ./linked { grown, links_of }
-import ./texts { dog_bites, tabbed }
+import ./helpers/links { grown, links_of }
+import ./helpers/texts { dog_bites, tabbed }
 
 test "a treebank's trees are written as CoNLL-U" {
   text = "( (S (NP (DT the)\n  (NN dog)) (VP (VBD barked)) (. .)) )\n\n(UH yes)"

@@ -1,6 +1,7 @@
 import phrases { Group, Item, ReadError, ReadReason, Tree, WriteError }
-import ./nested { Shape, all_shapes, in_brackets, sample }
-import ./texts { all_texts, slowly_escaped, slowly_spelled }
+import ./helpers/escaping { slowly_escaped, slowly_spelled }
+import ./helpers/texts { all_texts }
+import ./helpers/trees { Shape, all_shapes, in_brackets, sample }
 
 const treebank = "( (S (NP (DT the)\n  (NN dog)) (VP (VBD barked)) (. .)) )\n\n(UH yes)"
 

@@ -1,6 +1,6 @@
 import phrases { Item, Links, ReadError, ReadReason, Sentence, WordExtras, WriteReason }
-import ./linked { all_trees, links_of }
-import ./texts { dog_bites, tabbed, to_the_sea }
+import ./helpers/links { all_trees, links_of }
+import ./helpers/texts { dog_bites, tabbed, to_the_sea }
 
 test "a sentence's links and extras are read, and nothing is lifted" {
   sentences = phrases.read_conllu(dog_bites)

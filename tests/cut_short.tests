@@ -1,7 +1,7 @@
 // CoNLL-U that stops before its end.
 
 import phrases { ReadError }
-import ./texts { go_home, one_word, tabbed, to_the_sea }
+import ./helpers/texts { go_home, one_word, tabbed, to_the_sea }
 
 // The line of the sentence that's said to be cut short.
 fn cut_line(text: Str) -> Int? {

@@ -1,19 +1,6 @@
-import phrases { Links, NoLeader, Rules, Spine, Tree, TreeRecord, WrongRecord }
-import ./nested { Shape, all_shapes, sample }
-
-fn sentence() -> Tree {
-  subject = Tree.group("NP", [Tree.item("D", "the"), Tree.item("N", "dog")])
-  object = Tree.group("NP", [Tree.item("N", "cats")])
-  Tree.group("S", [subject, Tree.group("VP", [Tree.item("V", "chased"), object])])
-}
-
-fn english() -> Rules {
-  var rules = Rules {}
-  rules.by_kind["S"] = [:first_of(["VP"])]
-  rules.by_kind["VP"] = [:first_of(["V"])]
-  rules.by_kind["NP"] = [:last_of(["N"])]
-  rules
-}
+import phrases { Links, NoLeader, Spine, TreeRecord, WrongRecord }
+import ../core/samples { english, sentence }
+import ./helpers/trees { Shape, all_shapes, sample }
 
 test "a sentence's words are linked, and the record has what the links leave out" {
   (links, record) = phrases.to_links(sentence(), english())

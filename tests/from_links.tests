@@ -1,6 +1,6 @@
 import phrases { Group, Item, Lift, Links, LinksRecord, Tree, WrongRecord }
-import ./linked { all_trees, grown, is_under, links_of, slowly_lifted }
-import ./nested { all_shapes, sample }
+import ./helpers/links { all_trees, grown, is_under, links_of, slowly_lifted }
+import ./helpers/trees { all_shapes, sample }
 
 // "A dog barked that bites", where "that bites" belongs to "dog".
 fn sentence() -> Links {

@@ -1,5 +1,5 @@
 import phrases { Lift, WrongRecord }
-import ./linked { all_trees, grown, has_crossing, is_under, links_of, slowly_lifted }
+import ./helpers/links { all_trees, grown, has_crossing, is_under, links_of, slowly_lifted }
 
 // "A hearing is scheduled on the issue today", where "on the issue" belongs to "hearing" and
 // "today" to "scheduled".

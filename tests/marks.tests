@@ -1,7 +1,7 @@
 // Byte order marks that aren't at the start of a text, as when files are joined.
 
 import phrases { ReadError }
-import ./texts { all_texts, go_home, one_word, tabbed }
+import ./helpers/texts { all_texts, go_home, one_word, tabbed }
 
 const mark = "\u{feff}"
 

@@ -1,7 +1,8 @@
 // A treebank's -LRB- and -RRB-.
 
 import phrases { ReadError, Rules, Sentence, Tree }
-import ./texts { all_texts, slowly_escaped, slowly_spelled, tabbed }
+import ./helpers/escaping { slowly_escaped, slowly_read, slowly_spelled }
+import ./helpers/texts { all_texts, tabbed }
 
 const acme = "(NP (NNP Acme) (PRN (-LRB- -LRB-) (NNP Ohio) (-RRB- -RRB-)))\n"
 
@@ -92,18 +93,7 @@ test "CoNLL-U whose words are -LRB- and -RRB- still comes back from brackets" {
   expect phrases.write_conllu([Sentence { ..sentence, links }]) == text
 }
 
-// The ticket's rule for reading a word, which knows nothing of breaking up a spelling.
-fn slowly_read(word: Str, is_text: Bool) -> Text {
-  var meanings: List<(Str, Str)> = [(`\(`, "("), (`\)`, ")"), (`\ `, " "), (`\\`, `\`)]
-  if is_text { meanings += [("-LRB-", "("), ("-RRB-", ")")] }
-  for (spelling, meaning) in meanings {
-    if word.strip_prefix(spelling) is some(rest) { return meaning + slowly_read(rest, is_text) }
-  }
-
-  if word.is_empty() { "" } else { word[..1] + slowly_read(word[1..], is_text) }
-}
-
-test "every short word is read by the ticket's rule, unless it has a broken-up spelling" {
+test "every short word is read as the model says, unless it has a broken-up spelling" {
   for word in all_texts(["-", "LRB", "-RRB", `\-`, `\\`, `\(`], each(1..6)) {
     item = phrases.read_brackets("({word} {word})")[0].items[0]
     expect item.kind == slowly_read(word, false)
@@ -111,7 +101,7 @@ test "every short word is read by the ticket's rule, unless it has a broken-up s
   }
 }
 
-test "every short text reads back, and is written by the ticket's rule if that reads back" {
+test "every short text reads back, and is written as the model says if that reads back" {
   for word in all_texts(["-", "LRB", "-RRB", `\`, "(", ")"], each(1..7)) {
     tree = Tree.item(word, word)
     written = phrases.write_brackets([tree])

@@ -2,8 +2,8 @@ import json { Json }
 import phrases {
   Extras, Group, Item, Lift, Links, LinksRecord, Pick, Rules, Spine, Tree, TreeRecord,
 }
-import ./linked { grown, links_of }
-import ./nested { Shape, sample }
+import ./helpers/links { grown, links_of }
+import ./helpers/trees { Shape, sample }
 
 data SavedLinks is Json { items: List<Item>, heads: List<Size?>, record: TreeRecord }
 data SavedTree is Json { items: List<Item>, groups: List<Group>, record: LinksRecord }

@@ -1,5 +1,5 @@
 import phrases { Node, Tree }
-import ./nested { Shape, all_shapes, in_brackets, sample }
+import ./helpers/trees { Shape, all_shapes, in_brackets, sample }
 
 // Prints a part of a tree as a user might, by walking it.
 fn walked(tree: Tree, node: Node) -> Text {

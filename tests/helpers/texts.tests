@@ -6,40 +6,6 @@ pub fn all_texts(parts: [Str], count: Int) -> List<Text> {
   all_texts(parts, count - 1).flat_map(text => parts.map(last => text + last))
 }
 
-// The rule for writing a kind in brackets, a character at a time.
-pub fn slowly_escaped(word: Str) -> Text {
-  chars = word.char_list()
-  var escaped = ""
-  for at, char in chars {
-    if char is '(' | ')' | ' ' { escaped.add(`\`) }
-    if char == '\\' and (at == chars.size - 1 or chars[at + 1] is '(' | ')' | ' ' | '\\') {
-      escaped.add(`\`)
-    }
-
-    escaped.push_char(char)
-  }
-
-  escaped
-}
-
-// The rule for writing an item's text, which knows nothing of breaking up a spelling.
-pub fn slowly_spelled(word: Str) -> Text {
-  chars = word.char_list()
-  var spelled = ""
-  for at, char in chars {
-    is_doubled = at == chars.size - 1 or chars[at + 1] is ' ' | '\\'
-    spelled.add(match char {
-      '(' => "-LRB-"
-      ')' => "-RRB-"
-      ' ' => `\ `
-      '\\' if is_doubled => `\\`
-      else => "{char}"
-    })
-  }
-
-  spelled
-}
-
 // In the tests' CoNLL-U, | stands for a tab.
 pub fn tabbed(text: Str) -> Text { text.replace("|", "\t") }
 
