@@ -1,5 +1,6 @@
 import phrases { Group, Item, ReadError, ReadReason, Tree, WriteError }
 import ./helpers/escaping { slowly_escaped, slowly_spelled }
+import ./helpers/faults { fault_in }
 import ./helpers/texts { all_texts }
 import ./helpers/trees { Shape, all_shapes, in_brackets, sample }
 
@@ -46,7 +47,7 @@ test unescaped {
 
 test "a treebank that doesn't escape its backslashes is misread, unless they're doubled first" {
   expect unescaped(`\\server\share`) == `\server\share`
-  expect fault(`(S (NFP :\))`) == (2, :unclosed_tree)
+  expect fault_after_good_line(`(S (NFP :\))`) == (2, :unclosed_tree)
 
   tree = phrases.read_brackets(`(X (N \\\\server\\share) (NFP :\\))` + "\n")[0]
   expect tree.items.map(item => item.text) == [`\\server\share`, `:\`]
@@ -60,13 +61,9 @@ test "doubling keeps every backslash, unless that looks like a broken-up spellin
   }
 }
 
-// The fault in a text that comes after a good first line.
-fn fault(rest: Str) -> (Int, ReadReason)? {
-  _ = phrases.read_brackets("(N ok)\n{rest}") catch e { return (e.line, e.reason) }
-  none
-}
+fn fault_after_good_line(rest: Str) -> (Int, ReadReason)? { fault_in(:brackets, "(N ok)\n{rest}") }
 
-test fault {
+test fault_after_good_line {
   "(NP the dog)"          => (2, :overfull_item)
   "(NP (D the) dog)"      => (2, :stray_text)
   "(NP)"                  => (2, :empty_brackets)
@@ -89,11 +86,8 @@ test fault {
 }
 
 test "lines are counted by line feeds, and not by carriage returns" {
-  expect phrases.read_brackets("(N a)\r\r(NP)") fails ReadError { line: 1, reason: :empty_brackets }
-  expect phrases.read_brackets("(N a)\r\n\r\n(NP)") fails ReadError {
-    line: 3,
-    reason: :empty_brackets,
-  }
+  expect fault_in(:brackets, "(N a)\r\r(NP)") == (1, :empty_brackets)
+  expect fault_in(:brackets, "(N a)\r\n\r\n(NP)") == (3, :empty_brackets)
 }
 
 test "a byte order mark at the start is refused by name, whatever follows" {
@@ -102,8 +96,8 @@ test "a byte order mark at the start is refused by name, whatever follows" {
 }
 
 test "a later byte order mark is named outside a tree, and is an ordinary character inside one" {
-  expect fault("\u{feff}(N a)") == (2, :stray_mark)
-  expect fault("(S (N a)\n\u{feff}(N b))") == (3, :stray_text)
+  expect fault_after_good_line("\u{feff}(N a)") == (2, :stray_mark)
+  expect fault_after_good_line("(S (N a)\n\u{feff}(N b))") == (3, :stray_text)
   expect unescaped("\u{feff}a") == "\u{feff}a"
 }
 

@@ -1,4 +1,5 @@
 import phrases { Item, Links, ReadError, ReadReason, Sentence, WordExtras, WriteReason }
+import ./helpers/faults { fault_in }
 import ./helpers/links { all_trees, links_of }
 import ./helpers/texts { dog_bites, tabbed, to_the_sea }
 
@@ -56,14 +57,9 @@ test "a text of blank lines has no sentences" {
   expect phrases.read_conllu(each("", "\n\n", "\r\n \t\n")).is_empty()
 }
 
-fn fault(text: Str) -> (Int, ReadReason)? {
-  _ = phrases.read_conllu(text) catch e { return (e.line, e.reason) }
-  none
-}
-
 // The fault in dog_bites, once a part of it is replaced.
 fn fault_with(part: Str, by: Str) -> (Int, ReadReason)? {
-  fault(dog_bites.replace_first(tabbed(part), tabbed(by)))
+  fault_in(:conllu, dog_bites.replace_first(tabbed(part), tabbed(by)))
 }
 
 test fault_with {
@@ -96,25 +92,26 @@ test fault_with {
 }
 
 test "a line that has several faults is refused for the first of them" {
-  expect fault(tabbed("3|a\r||N|_|_|x|_|_\n\n")) == (1, :stray_return)
-  expect fault(tabbed("3|a||N|_|_|x|_|_\n\n")) == (1, :column_count(9))
-  expect fault(tabbed("3|a||N|_|_|x|_|_|_\n\n")) == (1, :empty_column(3))
-  expect fault(tabbed("3|a|_|N|_|_|x|_|_|_\n\n")) == (1, :wrong_number(1))
-  expect fault(tabbed("1|a|_|N|_|_|x|_|_|_\n\n")) == (1, :bad_head)
+  expect fault_in(:conllu, tabbed("3|a\r||N|_|_|x|_|_\n\n")) == (1, :stray_return)
+  expect fault_in(:conllu, tabbed("3|a||N|_|_|x|_|_\n\n")) == (1, :column_count(9))
+  expect fault_in(:conllu, tabbed("3|a||N|_|_|x|_|_|_\n\n")) == (1, :empty_column(3))
+  expect fault_in(:conllu, tabbed("3|a|_|N|_|_|x|_|_|_\n\n")) == (1, :wrong_number(1))
+  expect fault_in(:conllu, tabbed("1|a|_|N|_|_|x|_|_|_\n\n")) == (1, :bad_head)
 }
 
 test "a byte order mark at the start is refused by name, whatever follows" {
-  expect fault("\u{feff}" + each(to_the_sea, "", "\n" + dog_bites, "a\rb")) == (1, :byte_order_mark)
+  expect fault_in(:conllu, "\u{feff}" + each(to_the_sea, "", "\n" + dog_bites, "a\rb"))
+    == (1, :byte_order_mark)
 }
 
 test "lines are counted through earlier sentences, and the first fault is the one that's named" {
   before = "\n" + to_the_sea + "\r\n"
   two_roots = dog_bites.replace("Sing\t3", "Sing\t0").trim_suffix("\n")
-  expect fault(before + two_roots + "\nbad") == (10, :not_a_tree(:two_roots(1, 2)))
-  expect fault(before + two_roots + "bad\nworse") == (16, :column_count(1))
-  expect fault(before + two_roots) == (10, :cut_short)
-  expect fault(before + "# one\n# two\n\n") == (10, :no_words)
-  expect fault(to_the_sea.trim_suffix("\n") + to_the_sea) == (7, :wrong_number(5))
+  expect fault_in(:conllu, before + two_roots + "\nbad") == (10, :not_a_tree(:two_roots(1, 2)))
+  expect fault_in(:conllu, before + two_roots + "bad\nworse") == (16, :column_count(1))
+  expect fault_in(:conllu, before + two_roots) == (10, :cut_short)
+  expect fault_in(:conllu, before + "# one\n# two\n\n") == (10, :no_words)
+  expect fault_in(:conllu, to_the_sea.trim_suffix("\n") + to_the_sea) == (7, :wrong_number(5))
 }
 
 test "a sentence is written back exactly, whatever its line ends were" {

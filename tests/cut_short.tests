@@ -1,16 +1,8 @@
 // CoNLL-U that stops before its end.
 
 import phrases { ReadError }
+import ./helpers/faults { fault_in }
 import ./helpers/texts { go_home, one_word, tabbed, to_the_sea }
-
-// The line of the sentence that's said to be cut short.
-fn cut_line(text: Str) -> Int? {
-  _ = phrases.read_conllu(text) catch e {
-    return if "{e}".contains("cut short") { e.line } else { none }
-  }
-
-  none
-}
 
 fn up_to(part: Str) -> Text { go_home.cut_text(part).0 + part }
 
@@ -24,7 +16,7 @@ test "whole sentences are read, with either line end and with spare blanks" {
 
 test "a sentence that's cut short is refused where it begins" {
   cut = each(up_to("Space"), up_to("No\n"), go_home.trim_end() + each("", "\n", "\n ", "\r\n\r"))
-  expect cut_line(one_word + cut) == 3
+  expect fault_in(:conllu, one_word + cut) == (3, :cut_short)
 }
 
 test "a fault in one of its lines comes first" {
@@ -40,7 +32,7 @@ test "being cut short comes before having no words, or heads that don't make one
     "1|the|_|DET|_|_|2|_|_|_\n",
     "1|voy|ir|VERB|_|_|0|root|_|_\n2-3|al|_|_|_|_|_|_|_|_\n",
   )
-  expect cut_line(one_word + tabbed(cut)) == 3
+  expect fault_in(:conllu, one_word + tabbed(cut)) == (3, :cut_short)
 }
 
 test "with two more line feeds, a cut text is read as it stands, or has its other fault" {

@@ -1,37 +1,18 @@
 // Byte order marks that aren't at the start of a text, as when files are joined.
 
-import phrases { ReadError }
+import phrases { ReadReason }
+import ./helpers/faults { Form, fault_in }
 import ./helpers/texts { all_texts, go_home, one_word, tabbed }
 
 const mark = "\u{feff}"
 
-// The line where the message names a mark, if it doesn't say that the text begins with one.
-fn named_line(error: ReadError) -> Int? {
-  message = "{error}"
-  if message.contains("byte order mark") and not message.contains("begins") {
-    error.line
-  } else {
-    none
-  }
-}
-
-fn conllu_fault(text: Str) -> ReadError? {
-  _ = phrases.read_conllu(text) catch e { return e }
-  none
-}
-
-fn brackets_fault(text: Str) -> ReadError? {
-  _ = phrases.read_brackets(text) catch e { return e }
-  none
-}
-
 test "a mark between joined CoNLL-U files is named at its own line" {
-  expect conllu_fault(one_word + mark + each(go_home, one_word)) is some(e) and named_line(e) == 3
+  expect fault_in(:conllu, one_word + mark + each(go_home, one_word)) == (3, :stray_mark)
 }
 
 test "a mark between trees is named at its own line" {
-  expect brackets_fault("(N a)\n{mark}(N b)\n") is some(e) and named_line(e) == 2
-  expect brackets_fault("(N a){mark}(N b)\n") is some(e) and named_line(e) == 1
+  expect fault_in(:brackets, "(N a)\n{mark}(N b)\n") == (2, :stray_mark)
+  expect fault_in(:brackets, "(N a){mark}(N b)\n") == (1, :stray_mark)
 }
 
 test "a mark in a word is an ordinary character" {
@@ -47,19 +28,16 @@ test "a mark in a word is an ordinary character" {
 }
 
 test "an earlier fault comes before a mark" {
-  expect brackets_fault("(NP)\n{mark}(N b)") == ReadError { line: 1, reason: :empty_brackets }
-  expect conllu_fault("# a\n\n{mark}{one_word}") == ReadError { line: 1, reason: :no_words }
+  expect fault_in(:brackets, "(NP)\n{mark}(N b)") == (1, :empty_brackets)
+  expect fault_in(:conllu, "# a\n\n{mark}{one_word}") == (1, :no_words)
 }
 
 // The tests below make texts with ~, an ordinary character, and then put a mark in place of each.
 fn marked(plain: Str) -> Text { plain.replace("~", mark) }
 
-fn expect_named(fault: ReadError?, line: Int, text: Str) {
-  if text.starts_with(mark) {
-    expect fault == ReadError { line, reason: :byte_order_mark }
-  } else {
-    expect fault is some(error) and named_line(error) == line
-  }
+fn expect_named(form: Form, text: Str, line: Int) {
+  reason: ReadReason = if text.starts_with(mark) { :byte_order_mark } else { :stray_mark }
+  expect fault_in(form, text) == (line, reason)
 }
 
 test "in every short text of brackets, a mark is named just when only whole trees are before it" {
@@ -67,11 +45,11 @@ test "in every short text of brackets, a mark is named just when only whole tree
     text = marked(plain)
     outside = List
       .filled_by(plain.size, at => at)
-      .first_where(at => plain[at] == '~' and brackets_fault(plain[..at]) is none)
+      .first_where(at => plain[at] == '~' and fault_in(:brackets, plain[..at]) is none)
     if outside is some(at) {
-      expect_named(brackets_fault(text), 1 + plain[..at].count("\n"), text)
-    } else if brackets_fault(plain) is some(error) {
-      expect brackets_fault(text) == error
+      expect_named(:brackets, text, 1 + plain[..at].count("\n"))
+    } else if fault_in(:brackets, plain) is some(fault) {
+      expect fault_in(:brackets, text) == fault
     } else {
       expect phrases.write_brackets(phrases.read_brackets(text))
         == marked(phrases.write_brackets(phrases.read_brackets(plain)))
@@ -84,11 +62,11 @@ test "in every short CoNLL-U text, a mark is named just when it begins the first
   for plain in all_texts([words[0], words[1], "#", "\n", "\r", " ", "~"], each(1..6)) {
     text = marked(plain)
     lines = plain.split('\n').list()
-    if conllu_fault(plain) is some(error) {
-      if lines[error.line - 1].starts_with("~") {
-        expect_named(conllu_fault(text), error.line, text)
+    if fault_in(:conllu, plain) is some((line, reason)) {
+      if lines[line - 1].starts_with("~") {
+        expect_named(:conllu, text, line)
       } else {
-        expect conllu_fault(text) == error
+        expect fault_in(:conllu, text) == (line, reason)
       }
     } else {
       expect not lines.any(line => line.starts_with("~"))
