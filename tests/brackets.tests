@@ -1,4 +1,4 @@
-import phrases { Group, Item, ReadError, ReadReason, Tree, WriteError }
+import phrases { Group, Item, ReadReason, Tree, WriteError }
 import ./helpers/escaping { slowly_escaped, slowly_spelled }
 import ./helpers/faults { fault_in }
 import ./helpers/texts { all_texts }
@@ -88,17 +88,6 @@ test fault_after_good_line {
 test "lines are counted by line feeds, and not by carriage returns" {
   expect fault_in(:brackets, "(N a)\r\r(NP)") == (1, :empty_brackets)
   expect fault_in(:brackets, "(N a)\r\n\r\n(NP)") == (3, :empty_brackets)
-}
-
-test "a byte order mark at the start is refused by name, whatever follows" {
-  text = "\u{feff}" + each("(N a)", "", "\n(N a)", "(N a b)")
-  expect phrases.read_brackets(text) fails ReadError { line: 1, reason: :byte_order_mark }
-}
-
-test "a later byte order mark is named outside a tree, and is an ordinary character inside one" {
-  expect fault_after_good_line("\u{feff}(N a)") == (2, :stray_mark)
-  expect fault_after_good_line("(S (N a)\n\u{feff}(N b))") == (3, :stray_text)
-  expect unescaped("\u{feff}a") == "\u{feff}a"
 }
 
 test "each tree is written on one line" {

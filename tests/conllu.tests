@@ -86,8 +86,6 @@ test fault_with {
   "= 1\n", "= 1\n\n"                       => (1, :no_words)
   "= 1\n", "= 1\n1-2|ab\n"                 => (2, :column_count(2))
   "= 1\n", "= 1\n0.1|a||_|_|_|_|_|_|_\n"   => (2, :empty_column(3))
-  "# sent", "\u{feff}# sent"               => (1, :byte_order_mark)
-  "1|a", "\u{feff}1|a"                     => (2, :stray_mark)
   "2|dog", "#|a comment\n2|dog"            => none
 }
 
@@ -97,11 +95,6 @@ test "a line that has several faults is refused for the first of them" {
   expect fault_in(:conllu, tabbed("3|a||N|_|_|x|_|_|_\n\n")) == (1, :empty_column(3))
   expect fault_in(:conllu, tabbed("3|a|_|N|_|_|x|_|_|_\n\n")) == (1, :wrong_number(1))
   expect fault_in(:conllu, tabbed("1|a|_|N|_|_|x|_|_|_\n\n")) == (1, :bad_head)
-}
-
-test "a byte order mark at the start is refused by name, whatever follows" {
-  expect fault_in(:conllu, "\u{feff}" + each(to_the_sea, "", "\n" + dog_bites, "a\rb"))
-    == (1, :byte_order_mark)
 }
 
 test "lines are counted through earlier sentences, and the first fault is the one that's named" {

@@ -1,19 +1,8 @@
 // A treebank's -LRB- and -RRB-.
 
-import phrases { ReadError, Rules, Sentence, Tree }
+import phrases { Rules, Sentence, Tree }
 import ./helpers/escaping { slowly_escaped, slowly_read, slowly_spelled }
-import ./helpers/texts { all_texts, tabbed }
-
-const acme = "(NP (NNP Acme) (PRN (-LRB- -LRB-) (NNP Ohio) (-RRB- -RRB-)))\n"
-
-const acme_conllu: Text = tabbed("""
-  1|Acme|_|_|NNP|_|0|_|_|_
-  2|(|_|_|-LRB-|_|3|_|_|_
-  3|Ohio|_|_|NNP|_|1|_|_|_
-  4|)|_|_|-RRB-|_|3|_|_|_
-
-
-  """)
+import ./helpers/texts { acme, acme_conllu, all_texts }
 
 // The texts in a line, which has to be written back as it is.
 fn texts_in(line: Str) -> List<Text> {
@@ -119,17 +108,5 @@ test "every short word is spelled the same way again, unless a backslash is last
     if word.ends_with(`\`) or word.contains(`\\`) { continue }
     line = "({word} {word})\n"
     expect phrases.write_brackets(phrases.read_brackets(line)) == line
-  }
-}
-
-test "a byte order mark before either form is named" {
-  expect phrases.read_brackets("\u{feff}" + acme) fails ReadError {
-    line: 1,
-    reason: :byte_order_mark,
-  }
-
-  expect phrases.read_conllu("\u{feff}" + acme_conllu, :xpos) fails ReadError {
-    line: 1,
-    reason: :byte_order_mark,
   }
 }

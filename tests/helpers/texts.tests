@@ -44,3 +44,15 @@ pub const go_home: Text = tabbed("""
 
 
   """)
+
+// A treebank's tree that has round brackets as tags and as texts, and its links in CoNLL-U.
+pub const acme = "(NP (NNP Acme) (PRN (-LRB- -LRB-) (NNP Ohio) (-RRB- -RRB-)))\n"
+
+pub const acme_conllu: Text = tabbed("""
+  1|Acme|_|_|NNP|_|0|_|_|_
+  2|(|_|_|-LRB-|_|3|_|_|_
+  3|Ohio|_|_|NNP|_|1|_|_|_
+  4|)|_|_|-RRB-|_|3|_|_|_
+
+
+  """)

@@ -1,10 +1,30 @@
-// Byte order marks that aren't at the start of a text, as when files are joined.
+// Byte order marks, at the start of a text or later, as when files are joined.
 
-import phrases { ReadReason }
+import phrases { ReadError, ReadReason }
 import ./helpers/faults { Form, fault_in }
-import ./helpers/texts { all_texts, go_home, one_word, tabbed }
+import ./helpers/texts {
+  acme, acme_conllu, all_texts, dog_bites, go_home, one_word, tabbed, to_the_sea,
+}
 
 const mark = "\u{feff}"
+
+test "a mark at the start of brackets is refused by name, whatever follows" {
+  text = mark + each("(N a)", "", "\n(N a)", "(N a b)", acme)
+  expect fault_in(:brackets, text) == (1, :byte_order_mark)
+}
+
+test "a mark at the start of CoNLL-U is refused by name, whatever follows" {
+  text = mark + each(to_the_sea, dog_bites, acme_conllu, "", "\n" + dog_bites, "a\rb")
+  kind_column = each(phrases.KindColumn.all)
+  expect phrases.read_conllu(text, kind_column) fails ReadError {
+    line: 1,
+    reason: :byte_order_mark,
+  }
+}
+
+test "a mark that begins a line inside a sentence is named at that line" {
+  expect fault_in(:conllu, dog_bites.replace_first("1\ta", "{mark}1\ta")) == (2, :stray_mark)
+}
 
 test "a mark between joined CoNLL-U files is named at its own line" {
   expect fault_in(:conllu, one_word + mark + each(go_home, one_word)) == (3, :stray_mark)
@@ -13,6 +33,12 @@ test "a mark between joined CoNLL-U files is named at its own line" {
 test "a mark between trees is named at its own line" {
   expect fault_in(:brackets, "(N a)\n{mark}(N b)\n") == (2, :stray_mark)
   expect fault_in(:brackets, "(N a){mark}(N b)\n") == (1, :stray_mark)
+}
+
+test "a later mark is named outside a tree, and is an ordinary character inside one" {
+  expect fault_in(:brackets, "(N ok)\n{mark}(N a)") == (2, :stray_mark)
+  expect fault_in(:brackets, "(N ok)\n(S (N a)\n{mark}(N b))") == (3, :stray_text)
+  expect phrases.read_brackets("(N {mark}a)")[0].items[0].text == "{mark}a"
 }
 
 test "a mark in a word is an ordinary character" {
