@@ -1,7 +1,7 @@
 import json
 import phrases { Extras, Links, LinksRecord, Rules, Sentence }
 import ./helpers/links { grown, links_of }
-import ./helpers/texts { dog_bites, tabbed }
+import ./helpers/texts { acme, acme_conllu, dog_bites, tabbed }
 
 test "a treebank's trees are written as CoNLL-U" {
   text = "( (S (NP (DT the)\n  (NN dog)) (VP (VBD barked)) (. .)) )\n\n(UH yes)"
@@ -71,6 +71,30 @@ test "writing the lifted links changes only the lifted word's head" {
   sentence = phrases.read_conllu(dog_bites)[0]
   lifted = Sentence { ..sentence, links: phrases.lift(sentence.links).0 }
   expect phrases.write_conllu([lifted]) == dog_bites.replace("2\tacl", "3\tacl")
+}
+
+test "a treebank's -LRB- and -RRB- reach CoNLL-U as round brackets" {
+  var rules = Rules {}
+  rules.by_kind["NP"] = [:first]
+  rules.by_kind["PRN"] = [:first_of(["NNP"])]
+  (links, _) = phrases.to_links(phrases.read_brackets(acme)[0], rules)
+  expect phrases.write_conllu([Sentence.bare(links, :xpos)]) == acme_conllu
+}
+
+test "round brackets come back from CoNLL-U in the treebank's spelling, but aren't printed in it" {
+  links = phrases.read_conllu(acme_conllu, :xpos)[0].links
+  (tree, _) = phrases.to_tree(links, Map.of_pairs([("NNP", "NP")]))
+  expect phrases.write_brackets([tree])
+    == "(NP (NNP Acme) (NP (-LRB- -LRB-) (NNP Ohio) (-RRB- -RRB-)))\n"
+  expect "{tree}" == "(NP (NNP Acme) (NP (-LRB- () (NNP Ohio) (-RRB- ))))"
+}
+
+test "CoNLL-U whose words are -LRB- and -RRB- still comes back from brackets" {
+  text = acme_conllu.replace("(", "-LRB-").replace(")", "-RRB-")
+  sentence = phrases.read_conllu(text, :xpos)[0]
+  (tree, record) = phrases.to_tree(sentence.links)
+  links = phrases.restore_links(phrases.read_brackets(phrases.write_brackets([tree]))[0], record)
+  expect phrases.write_conllu([Sentence { ..sentence, links }]) == text
 }
 
 test "generated links come back through both forms" (

@@ -1,5 +1,4 @@
 import phrases { Group, Item, ReadReason, Tree, WriteError }
-import ./helpers/escaping { slowly_escaped, slowly_spelled }
 import ./helpers/faults { fault_in }
 import ./helpers/texts { all_texts }
 import ./helpers/trees { Shape, all_shapes, in_brackets, sample }
@@ -30,35 +29,6 @@ test "blanks only separate" {
 
 test "a text of blanks has no trees" {
   expect phrases.read_brackets(each("", "\n\n", " \t\r\n")).is_empty()
-}
-
-fn unescaped(word: Str) -> Text { copy phrases.read_brackets("(N {word})")[0].items[0].text }
-
-test unescaped {
-  `:\)`                   => ":)"
-  `\(\ \\`                => `( \`
-  `1\/2`                  => `1\/2`
-  `\\\a`                  => `\\a`
-  `\é\n`                  => `\é\n`
-  "a\\\t"                 => `a\`
-  "a\\\n"                 => `a\`
-  "a\u{a0}\u{c}\u{2028}b" => "a\u{a0}\u{c}\u{2028}b"
-}
-
-test "a treebank that doesn't escape its backslashes is misread, unless they're doubled first" {
-  expect unescaped(`\\server\share`) == `\server\share`
-  expect fault_after_good_line(`(S (NFP :\))`) == (2, :unclosed_tree)
-
-  tree = phrases.read_brackets(`(X (N \\\\server\\share) (NFP :\\))` + "\n")[0]
-  expect tree.items.map(item => item.text) == [`\\server\share`, `:\`]
-}
-
-test "doubling keeps every backslash, unless that looks like a broken-up spelling" {
-  expect unescaped(`-\LRB-`.replace(`\`, `\\`)) == "-LRB-"
-  for word in all_texts(["-", "LRB", "-RRB-", `\`, "é"], each(1..7)) {
-    if word.contains(`-\LRB-`) { continue }
-    expect unescaped(word.replace(`\`, `\\`)).count(`\`) == word.count(`\`)
-  }
 }
 
 fn fault_after_good_line(rest: Str) -> (Int, ReadReason)? { fault_in(:brackets, "(N ok)\n{rest}") }
@@ -144,18 +114,6 @@ test "an item's fault comes before a later item's or a group's, and being empty 
 
   one_item = Tree.group("G\t", [Tree.item("", "a\tb")])
   expect phrases.write_brackets([one_item]) fails WriteError { sentence: 0, reason: :empty_item(0) }
-}
-
-test "every short word is escaped by the rule, and reads back" {
-  for word in all_texts(["(", ")", " ", `\`, "é"], each(1..6)) {
-    tree = Tree.group(word, [Tree.item(word, word)])
-    escaped = slowly_escaped(word)
-    spelled = slowly_spelled(word)
-    text = phrases.write_brackets([tree])
-    expect text == "({escaped} ({escaped} {spelled}))\n"
-    expect phrases.read_brackets(text) == [tree]
-    expect phrases.read_brackets("({escaped} ({escaped} {escaped}))") == [tree]
-  }
 }
 
 fn check(shapes: [Shape]) {

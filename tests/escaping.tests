@@ -1,8 +1,38 @@
-// A treebank's -LRB- and -RRB-.
+// How kinds and texts are read and written in brackets, with backslashes, -LRB- and -RRB-.
 
-import phrases { Rules, Sentence, Tree }
+import phrases { Tree }
 import ./helpers/escaping { slowly_escaped, slowly_read, slowly_spelled }
-import ./helpers/texts { acme, acme_conllu, all_texts }
+import ./helpers/faults { fault_in }
+import ./helpers/texts { acme, all_texts }
+
+fn unescaped(word: Str) -> Text { copy phrases.read_brackets("(N {word})")[0].items[0].text }
+
+test unescaped {
+  `:\)`                   => ":)"
+  `\(\ \\`                => `( \`
+  `1\/2`                  => `1\/2`
+  `\\\a`                  => `\\a`
+  `\é\n`                  => `\é\n`
+  "a\\\t"                 => `a\`
+  "a\\\n"                 => `a\`
+  "a\u{a0}\u{c}\u{2028}b" => "a\u{a0}\u{c}\u{2028}b"
+}
+
+test "a treebank that doesn't escape its backslashes is misread, unless they're doubled first" {
+  expect unescaped(`\\server\share`) == `\server\share`
+  expect fault_in(:brackets, "(N ok)\n" + `(S (NFP :\))`) == (2, :unclosed_tree)
+
+  tree = phrases.read_brackets(`(X (N \\\\server\\share) (NFP :\\))` + "\n")[0]
+  expect tree.items.map(item => item.text) == [`\\server\share`, `:\`]
+}
+
+test "doubling keeps every backslash, unless that looks like a broken-up spelling" {
+  expect unescaped(`-\LRB-`.replace(`\`, `\\`)) == "-LRB-"
+  for word in all_texts(["-", "LRB", "-RRB-", `\`, "é"], each(1..7)) {
+    if word.contains(`-\LRB-`) { continue }
+    expect unescaped(word.replace(`\`, `\\`)).count(`\`) == word.count(`\`)
+  }
+}
 
 // The texts in a line, which has to be written back as it is.
 fn texts_in(line: Str) -> List<Text> {
@@ -15,22 +45,6 @@ test "a treebank's words are round brackets, and its tags are left alone" {
   expect texts_in(acme) == ["Acme", "(", "Ohio", ")"]
   expect phrases.read_brackets(acme)[0].items.map(item => item.kind)
     == ["NNP", "-LRB-", "NNP", "-RRB-"]
-}
-
-test "they reach CoNLL-U as round brackets" {
-  var rules = Rules {}
-  rules.by_kind["NP"] = [:first]
-  rules.by_kind["PRN"] = [:first_of(["NNP"])]
-  (links, _) = phrases.to_links(phrases.read_brackets(acme)[0], rules)
-  expect phrases.write_conllu([Sentence.bare(links, :xpos)]) == acme_conllu
-}
-
-test "they come back from CoNLL-U in the treebank's spelling, but aren't printed in it" {
-  links = phrases.read_conllu(acme_conllu, :xpos)[0].links
-  (tree, _) = phrases.to_tree(links, Map.of_pairs([("NNP", "NP")]))
-  expect phrases.write_brackets([tree])
-    == "(NP (NNP Acme) (NP (-LRB- -LRB-) (NNP Ohio) (-RRB- -RRB-)))\n"
-  expect "{tree}" == "(NP (NNP Acme) (NP (-LRB- () (NNP Ohio) (-RRB- ))))"
 }
 
 test "a spelling may be a part of a text, and is found from left to right" {
@@ -74,12 +88,16 @@ test "a spelling that isn't meant is broken up, so that it reads back" {
     == ["-LRB-", "a-RRB-b", "-LRB)", "-LRB-RRB-"]
 }
 
-test "CoNLL-U whose words are -LRB- and -RRB- still comes back from brackets" {
-  text = acme_conllu.replace("(", "-LRB-").replace(")", "-RRB-")
-  sentence = phrases.read_conllu(text, :xpos)[0]
-  (tree, record) = phrases.to_tree(sentence.links)
-  links = phrases.restore_links(phrases.read_brackets(phrases.write_brackets([tree]))[0], record)
-  expect phrases.write_conllu([Sentence { ..sentence, links }]) == text
+test "every short word is escaped by the rule, and reads back" {
+  for word in all_texts(["(", ")", " ", `\`, "é"], each(1..6)) {
+    tree = Tree.group(word, [Tree.item(word, word)])
+    escaped = slowly_escaped(word)
+    spelled = slowly_spelled(word)
+    text = phrases.write_brackets([tree])
+    expect text == "({escaped} ({escaped} {spelled}))\n"
+    expect phrases.read_brackets(text) == [tree]
+    expect phrases.read_brackets("({escaped} ({escaped} {escaped}))") == [tree]
+  }
 }
 
 test "every short word is read as the model says, unless it has a broken-up spelling" {
