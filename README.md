@@ -221,7 +221,8 @@ For all inputs, as long as memory doesn't run out and std, such as its sort, doe
 - If CoNLL-U that can be read is cut anywhere, what's left is either refused, or is read as the
   first sentences of the whole text, unchanged. Those then have every line before the cut, apart
   from blank ones.
-- Each column of CoNLL-U is written where it belongs, and each other line in its place.
+- Each column of CoNLL-U is written where it belongs, and each comment, range and empty node in its
+  place.
 - Writing only fails for the reasons listed under Faults, and what a `WriteError` says of the
   sentence is true.
 

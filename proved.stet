@@ -2,7 +2,7 @@
 
 import ./core/conllu_reader
 import ./core/conllu_spec { lines_in, lines_of, without_blanks }
-import ./core/faults { is_unbroken }
+import ./core/faults { is_unbroken_spec }
 import ./core/grouping { have_same_ranges }
 import ./core/lifting
 import ./phrases { KindColumn, Links, Rules, Sentence, Tree }
@@ -121,7 +121,7 @@ pub proof fn links_come_back_from_brackets(
   at: Size,
   group_kinds: Map<Text, Text>,
 ) {
-  require every _, kind in group_kinds { is_unbroken(kind) }
+  require every _, kind in group_kinds { is_unbroken_spec(kind) }
 
   claim if phrases.read_conllu(text, kind_column) returns sentences
       and at < sentences.size

@@ -1,10 +1,10 @@
 // Tells an aside from any other line of CoNLL-U. An aside is a comment, a range or an empty node.
 
-import ./conllu_spec { is_aside }
+import ./conllu_spec { is_aside_spec }
 
-// Whether this is one sound line that's a comment, a range or an empty node.
-pub fn is_extra_line(line: Str) -> Bool {
-  claim result == is_aside(line)
+// An aside is one line. Unless it's a comment, it has ten columns, and none is empty.
+pub fn is_aside(line: Str) -> Bool {
+  claim result == is_aside_spec(line)
 
   if line.has('\n') or line.has('\r') { return false }
   if line.get(0) == '#' { return true }

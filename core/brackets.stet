@@ -3,7 +3,7 @@
 import ./escaping { ends_word, escaped, has_word, read_word, write_word }
 import ./faults {
   ReadError, ReadReason, WriteError, WriteReason, begins_with_mark, can_write_item, check_items,
-  check_start, has_break, is_unbroken,
+  check_start, is_unbroken, is_unbroken_spec,
 }
 import ./item { Item }
 import ./tree { Group, Tree, are_nested }
@@ -20,13 +20,13 @@ data OpenGroup { kind: Text, start: Size }
 
 pub spec fn can_write(tree: Tree) -> Bool {
   (every item in tree.items { can_write_item(item) })
-    and every group in tree.groups { is_unbroken(group.kind) }
+    and every group in tree.groups { is_unbroken_spec(group.kind) }
 }
 
 // Whether what the reason says is true of this tree.
 pub spec fn describes(reason: WriteReason, tree: Tree) -> Bool {
   match reason {
-    :break_in_group(at) => at < tree.groups.size and not is_unbroken(tree.groups[at].kind)
+    :break_in_group(at) => at < tree.groups.size and not is_unbroken_spec(tree.groups[at].kind)
     else => reason.describes_item(tree.items)
   }
 }
@@ -198,7 +198,9 @@ fn check(tree: Tree) fails WriteReason {
   claim if fails WriteReason(reason) { describes(reason, tree) }
 
   check_items(tree.items)
-  if tree.groups.find_where(group => has_break(group.kind)) is some(at) { fail :break_in_group(at) }
+  if tree.groups.find_where(group => not is_unbroken(group.kind)) is some(at) {
+    fail :break_in_group(at)
+  }
 }
 
 // This goes from right to left, where the groups are met in the reverse of their list's order. Each
@@ -217,7 +219,7 @@ fn pieces_of(tree: Tree) -> List<Piece> {
       items_left == tree.items.size and groups_left == tree.groups.size or items_left == 0
     }
 
-    invariant every outer in open { is_unbroken(outer.kind) }
+    invariant every outer in open { is_unbroken_spec(outer.kind) }
     invariant pieces.is_empty() == (open.is_empty() and items_left > 0)
     invariant finishes(pieces.reversed(), open, items_left, groups_left, tree)
 

@@ -1,14 +1,15 @@
 // Reads links from CoNLL-U, which has a line of ten columns for each word.
 
-import ./asides { is_extra_line }
+import ./asides { is_aside }
 import ./conllu_spec {
-  all_but_last, as_bytes, can_write, can_write_all, can_write_word, columns_at, columns_of, ended,
-  head_number, is_aside, is_number, is_one_line, is_spaces, keeps_lines, lines_from, lines_in,
-  lines_of, tidied, without_blanks,
+  all_but_last, bytes_of, can_write, can_write_all, can_write_word_spec, columns_at, columns_of,
+  ended, head_number, is_aside_spec, is_blank_spec, is_digits_spec, is_one_line, keeps_lines,
+  lines_from, lines_in, lines_of, tidied, without_blanks,
 }
 import ./extras { Extras, KindColumn, Sentence, WordExtras }
 import ./faults {
-  ReadError, ReadReason, begins_with_mark, can_write_item, check_start, is_filled, is_unbroken,
+  ReadError, ReadReason, begins_with_mark, can_write_item, check_start, is_filled_spec,
+  is_unbroken_spec,
 }
 import ./item { Item }
 import ./links { Links, has_one_root, heads_decide_the_rest, is_ranked }
@@ -58,7 +59,7 @@ fn read_lines(lines: [Str], kind_column: KindColumn) -> List<Sentence> fails Rea
   while at < lines.size {
     invariant at <= lines.size, can_write_all(sentences, kind_column)
     invariant lines_of(sentences) == tidied(all_but_last(bytes_of(lines)).first_items(at))
-    invariant at == 0 or is_spaces(lines[at - 1])
+    invariant at == 0 or is_blank_spec(lines[at - 1])
     invariant every expected: List<Sentence> {
       if are_written(lines, expected, kind_column) {
         sentences.is_prefix_of(expected) and is_between(at, expected, sentences.size)
@@ -96,9 +97,9 @@ fn read_sentence(lines: [Str], edit at: Size, kind_column: KindColumn) -> Senten
     old at < at
       and can_write(result, kind_column)
       and lines_from(result, 0) == bytes_of(lines[old at..at])
-      and (every k in old at..at { not is_spaces(lines[k]) })
+      and (every k in old at..at { not is_blank_spec(lines[k]) })
       and at + 1 < lines.size
-      and is_spaces(lines[at])
+      and is_blank_spec(lines[at])
   }
 
   claim every expected: Sentence {
@@ -144,7 +145,7 @@ fn read_draft(lines: [Str], edit at: Size, kind_column: KindColumn) -> Draft fai
   claim never (fails ReadError { reason: :byte_order_mark, .. })
   claim if succeeds {
     result.is_read_from(lines, old at, at, kind_column)
-      and (at == lines.size or is_spaces(lines[at]))
+      and (at == lines.size or is_blank_spec(lines[at]))
   }
 
   claim every expected: Sentence {
@@ -153,7 +154,7 @@ fn read_draft(lines: [Str], edit at: Size, kind_column: KindColumn) -> Draft fai
     }
   }
 
-  var draft = Draft { asides: read_extra_lines(lines, edit at) }
+  var draft = Draft { asides: read_asides(lines, edit at) }
   while at < lines.size and not is_blank(lines[at]) {
     invariant draft.is_read_from(lines, old at, at, kind_column)
     invariant every expected: Sentence {
@@ -169,23 +170,23 @@ fn read_draft(lines: [Str], edit at: Size, kind_column: KindColumn) -> Draft fai
     }
 
     prove bytes_of(lines[old at..at + 1])
-      == bytes_of(lines[old at..from]) + as_bytes(word.lines_before) + [lines[at].bytes]
+      == bytes_of(lines[old at..from]) + bytes_of(word.lines_before) + [lines[at].bytes]
     draft.items.push(item)
     draft.heads.push(head)
     draft.words.push(word)
     at += 1
-    draft.asides = read_extra_lines(lines, edit at)
+    draft.asides = read_asides(lines, edit at)
   }
 
   draft
 }
 
-fn read_extra_lines(lines: [Str], edit at: Size) -> List<Text> {
+fn read_asides(lines: [Str], edit at: Size) -> List<Text> {
   proved require at <= lines.size
   claim at == old at + result.size and are_asides(lines, old at, result)
 
   var found = List<Text>()
-  while at < lines.size and is_extra_line(lines[at]) {
+  while at < lines.size and is_aside(lines[at]) {
     found.push(lines[at])
     at += 1
   }
@@ -199,10 +200,10 @@ fn read_word(
   kind_column: KindColumn,
   take lines_before: List<Text>,
 ) -> (Item, Size?, WordExtras) fails ReadReason {
-  proved require not line.has('\n'), every before in lines_before { is_aside(before) }
+  proved require not line.has('\n'), every before in lines_before { is_aside_spec(before) }
   claim if succeeds {
     can_write_item(result.0)
-      and can_write_word(result.2)
+      and can_write_word_spec(result.2)
       and result.2.lines_before == old lines_before
   }
 
@@ -262,7 +263,7 @@ fn read_head(column: Str) -> Size? fails ReadReason {
 }
 
 fn is_blank(line: Str) -> Bool {
-  claim result == is_spaces(line)
+  claim result == is_blank_spec(line)
 
   line.bytes.all(byte => byte == ' ' or byte == '\t')
 }

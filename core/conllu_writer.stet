@@ -1,12 +1,12 @@
 // Writes links in CoNLL-U, which has a line of ten columns for each word.
 
-import ./asides { is_extra_line }
+import ./asides { is_aside }
 import ./conllu_spec {
-  as_bytes, can_write, can_write_all, can_write_word, columns_of, describes, ended, lines_from,
+  bytes_of, can_write, can_write_all, can_write_word_spec, columns_of, describes, ended, lines_from,
   lines_of,
 }
 import ./extras { KindColumn, Sentence, WordExtras }
-import ./faults { WriteError, WriteReason, check_items, has_break }
+import ./faults { WriteError, WriteReason, check_items, is_unbroken }
 import ./item { Item }
 
 pub fn write(sentences: [Sentence]) -> Text fails WriteError {
@@ -47,23 +47,26 @@ fn check(sentence: Sentence, kind_column: KindColumn) fails WriteReason {
   if extras.kind_column != kind_column { fail :other_kind_column }
   if extras.words.size != links.items.size { fail :wrong_extras_count }
   check_items(links.items)
-  if extras.words.find_where(word => not is_sound(word)) is some(at) { fail :damaged_word(at) }
-  if not extras.lines_after.all(line => is_extra_line(line)) { fail :damaged_lines_after }
+  if extras.words.find_where(word => not can_write_word(word)) is some(at) {
+    fail :damaged_word(at)
+  }
+
+  if not extras.lines_after.all(line => is_aside(line)) { fail :damaged_lines_after }
 }
 
-fn is_sound(word: WordExtras) -> Bool {
-  claim result == can_write_word(word)
+fn can_write_word(word: WordExtras) -> Bool {
+  claim result == can_write_word_spec(word)
 
-  word.lines_before.all(line => is_extra_line(line))
-    and is_column(word.lemma)
-    and is_column(word.other_tag)
-    and is_column(word.features)
-    and is_column(word.label)
-    and is_column(word.enhanced)
-    and is_column(word.misc)
+  word.lines_before.all(line => is_aside(line))
+    and is_filled(word.lemma)
+    and is_filled(word.other_tag)
+    and is_filled(word.features)
+    and is_filled(word.label)
+    and is_filled(word.enhanced)
+    and is_filled(word.misc)
 }
 
-fn is_column(text: Str) -> Bool { not text.is_empty() and not has_break(text) }
+fn is_filled(text: Str) -> Bool { not text.is_empty() and is_unbroken(text) }
 
 fn write_sentence(edit out: Text, sentence: Sentence) {
   proved require sentence.extras.words.size == sentence.links.items.size
@@ -83,7 +86,7 @@ fn write_sentence(edit out: Text, sentence: Sentence) {
 }
 
 fn write_lines(edit out: Text, lines: [Text]) {
-  claim out == old out + ended(as_bytes(lines))
+  claim out == old out + ended(bytes_of(lines))
 
   for line in lines {
     out.add(line)

@@ -1,6 +1,6 @@
 // How a kind or a text is spelled in brackets. Either one is called a word here.
 
-import ./faults { is_unbroken }
+import ./faults { is_unbroken_spec }
 
 part proofs/escaping
 
@@ -66,7 +66,7 @@ spec fn has_letters(text: [u8], at: Int) -> Bool {
 // Whether the word is at this position, with a blank or a bracket after it.
 pub spec fn has_word(text: [u8], at: Int, word: [u8], role: Role) -> Bool {
   end = at + escaped(word, role).size
-  is_unbroken(word)
+  is_unbroken_spec(word)
     and 0 <= at
     and end < text.size
     and appears_at(text, escaped(word, role), at)

@@ -93,28 +93,30 @@ WriteReason is Shown {
 }
 
 // Whether the text is free of tabs and line breaks, which neither form can escape.
-pub spec fn is_unbroken(text: [u8]) -> Bool {
+pub spec fn is_unbroken_spec(text: [u8]) -> Bool {
   every byte in text { byte != '\t' and byte != '\n' and byte != '\r' }
 }
 
-pub spec fn is_filled(text: [u8]) -> Bool { text.size > 0 and is_unbroken(text) }
+pub spec fn is_filled_spec(text: [u8]) -> Bool { text.size > 0 and is_unbroken_spec(text) }
 
-pub spec fn can_write_item(item: Item) -> Bool { is_filled(item.kind) and is_filled(item.text) }
+pub spec fn can_write_item(item: Item) -> Bool {
+  is_filled_spec(item.kind) and is_filled_spec(item.text)
+}
 
 // Whether the reason names an item, and what it says of that item is true.
 pub spec fn WriteReason.describes_item(self, items: [Item]) -> Bool {
   match self {
     :empty_item(at) => at < items.size and (items[at].kind.size == 0 or items[at].text.size == 0)
-    :break_in_item(at) =>
-      at < items.size and not (is_unbroken(items[at].kind) and is_unbroken(items[at].text))
+    :break_in_item(at) => at < items.size
+      and not (is_unbroken_spec(items[at].kind) and is_unbroken_spec(items[at].text))
     else => false
   }
 }
 
-pub fn has_break(text: Str) -> Bool {
-  claim result == not is_unbroken(text)
+pub fn is_unbroken(text: Str) -> Bool {
+  claim result == is_unbroken_spec(text)
 
-  text.has('\t') or text.has('\n') or text.has('\r')
+  not (text.has('\t') or text.has('\n') or text.has('\r'))
 }
 
 pub fn check_items(items: [Item]) fails WriteReason {
@@ -123,6 +125,6 @@ pub fn check_items(items: [Item]) fails WriteReason {
 
   for at, item in items {
     if item.kind.is_empty() or item.text.is_empty() { fail :empty_item(at) }
-    if has_break(item.kind) or has_break(item.text) { fail :break_in_item(at) }
+    if not (is_unbroken(item.kind) and is_unbroken(item.text)) { fail :break_in_item(at) }
   }
 }

@@ -9,7 +9,7 @@ test "a sentence is written back exactly, whatever its line ends were" {
   expect phrases.write_conllu([]) == ""
 }
 
-test "other lines keep their places and their order" {
+test "asides keep their places and their order" {
   text =
     tabbed("0.1|a|_|_|_|_|_|_|_|_\n#\n1|a|b|c|d|e|0|f|g|h\n# x|y \n1.1|a|_|_|_|_|_|_|_|_\n#\n\n")
   expect phrases.write_conllu(phrases.read_conllu(text + text)) == text + text

@@ -54,7 +54,7 @@ spec fn finishes(
 
 spec fn is_sound(piece: Piece) -> Bool {
   match piece {
-    :open(kind) => is_unbroken(kind)
+    :open(kind) => is_unbroken_spec(kind)
     :item(item) => can_write_item(item)
     :close => true
   }

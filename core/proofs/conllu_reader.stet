@@ -2,8 +2,6 @@
 
 part of conllu_reader
 
-spec fn bytes_of(lines: [Str]) -> [[u8]] { lines.map(line => line.bytes) }
-
 spec fn has_lines(lines: [Str], at: Int, expected: [[u8]]) -> Bool {
   0 <= at
     and at + expected.size <= lines.size
@@ -33,11 +31,11 @@ spec fn Draft.is_read_from(
   words_end = end - @asides.size
   0 <= start <= words_end
     and are_asides(lines, words_end, @asides)
-    and (every k in start..end { not is_spaces(lines[k]) })
+    and (every k in start..end { not is_blank_spec(lines[k]) })
     and @heads.size == @items.size
     and @words.size == @items.size
     and (every item in @items { can_write_item(item) })
-    and (every word in @words { can_write_word(word) })
+    and (every word in @words { can_write_word_spec(word) })
     // Any sentence that begins with these words is written with the lines that have been read.
     and every whole: Sentence {
       if whole.extras.kind_column == kind_column and begins(whole, @items, @heads, @words) {
@@ -69,17 +67,17 @@ spec fn Draft.is_all_of(self, sentence: Sentence) -> Bool {
     and is_ranked(@heads, links.depths)
 }
 
-// Whether these are all the comments, ranges and empty nodes from a position on.
+// Whether these are all the asides from a position on.
 spec fn are_asides(lines: [Str], from: Int, found: [Text]) -> Bool {
   end = from + found.size
   0 <= from
     and end <= lines.size
-    and (every k, line in found { line == lines[from + k] and is_aside(line) })
-    and (end == lines.size or not is_aside(lines[end]))
+    and (every k, line in found { line == lines[from + k] and is_aside_spec(line) })
+    and (end == lines.size or not is_aside_spec(lines[end]))
 }
 
 proof fn joined_columns_split(columns: [[u8]]) {
-  require columns.size > 0, every column in columns { is_filled(column) }
+  require columns.size > 0, every column in columns { is_filled_spec(column) }
   decreases columns.size
 
   claim columns.join("\t").parts('\t') == columns
@@ -90,12 +88,12 @@ proof fn joined_columns_split(columns: [[u8]]) {
 
 proof fn columns_are_unbroken(line: [u8]) {
   require is_one_line(line)
-  claim every column in line.parts('\t') { is_unbroken(column) }
+  claim every column in line.parts('\t') { is_unbroken_spec(column) }
 }
 
 proof fn numbers_are_digits(number: Int) {
   require number >= 0
-  claim is_number(signed_decimal(number))
+  claim is_digits_spec(signed_decimal(number))
 }
 
 // A word's line has its columns, and can't be taken for any other kind of line.
@@ -105,7 +103,7 @@ proof fn word_line_is_plain(sentence: Sentence, at: Int) {
   spec line = columns_at(sentence, at).join("\t")
   spec columns = columns_at(sentence, at)
   claim line.parts('\t') == columns
-  claim is_one_line(line) and not is_aside(line) and not is_spaces(line)
+  claim is_one_line(line) and not is_aside_spec(line) and not is_blank_spec(line)
   claim line[0] is '0'..='9'
 
   numbers_are_digits(at + 1)
@@ -114,7 +112,7 @@ proof fn word_line_is_plain(sentence: Sentence, at: Int) {
   prove line[0] == signed_decimal(at + 1)[0]
 }
 
-// What follows the other lines that are found where the sentence's word should be.
+// What follows the asides that are found where the sentence's word should be.
 spec fn comes_next(lines: [Str], from: Int, found: [Text], sentence: Sentence, at: Int) -> Bool {
   next = from + found.size
   if can_write(sentence, sentence.extras.kind_column)
@@ -128,7 +126,7 @@ spec fn comes_next(lines: [Str], from: Int, found: [Text], sentence: Sentence, a
           and lines_from(sentence, at).size == found.size
       } else {
         found == sentence.extras.words[at].lines_before
-          and not is_spaces(lines[next])
+          and not is_blank_spec(lines[next])
           and not lines[next].has('\r')
           and lines[next].bytes.parts('\t') == columns_at(sentence, at)
           and has_lines(lines, next + 1, lines_from(sentence, at + 1) + [[]])
@@ -153,7 +151,10 @@ proof fn asides_end_alike(lines: [Str], from: Int, found: [Text], sentence: Sent
     }
 
     if not is_last { word_line_is_plain(sentence, at) }
-    prove every k in 0..asides.size { lines[from + k] == asides[k] and is_aside(lines[from + k]) }
+    prove every k in 0..asides.size {
+      lines[from + k] == asides[k] and is_aside_spec(lines[from + k])
+    }
+
     prove lines[from + asides.size]
       == if is_last { [] } else { columns_at(sentence, at).join("\t") }
     prove found.size == asides.size
@@ -165,15 +166,15 @@ proof fn first_line_is_not_blank(sentence: Sentence) {
 
   spec lines = lines_from(sentence, 0)
   claim lines.size > 0 and lines[0].size > 0 and lines[0][0] is '#' | '0'..='9'
-  claim not is_spaces(lines[0])
+  claim not is_blank_spec(lines[0])
 
-  // It's the first word's own line, or another line that comes before that.
+  // It's the first word's own line, or an aside that comes before that.
   word_line_is_plain(sentence, 0)
   if sentence.extras.words[0].lines_before.first() is some(line) { aside_begins_plainly(line) }
 }
 
 proof fn aside_begins_plainly(line: [u8]) {
-  require is_aside(line)
+  require is_aside_spec(line)
   claim line.size > 0 and line[0] is '#' | '0'..='9'
 }
 
@@ -210,7 +211,7 @@ spec fn is_between(at: Int, sentences: [Sentence], count: Int) -> Bool {
 // After a sentence's blank line, the next sentence begins, or else the text ends.
 spec fn goes_on(lines: [Str], at: Int, sentences: [Sentence], count: Int) -> Bool {
   if 0 <= at < lines.size and is_between(at, sentences, count) {
-    if is_spaces(lines[at]) {
+    if is_blank_spec(lines[at]) {
       is_between(at + 1, sentences, count)
     } else {
       count < sentences.size

@@ -3,7 +3,7 @@
 part of conllu_reader
 
 proof fn filled_lines_are_kept(lines: [[u8]], start: Int, end: Int) {
-  require 0 <= start <= end <= lines.size, every k in start..end { not is_spaces(lines[k]) }
+  require 0 <= start <= end <= lines.size, every k in start..end { not is_blank_spec(lines[k]) }
   decreases end
   claim tidied(lines[..end]) == tidied(lines[..start]) + lines[start..end]
 
@@ -11,8 +11,8 @@ proof fn filled_lines_are_kept(lines: [[u8]], start: Int, end: Int) {
 }
 
 proof fn sentence_is_tidied(lines: [[u8]], start: Int, end: Int) {
-  require 0 <= start < end < lines.size, is_spaces(lines[end])
-  require every k in start..end { not is_spaces(lines[k]) }
+  require 0 <= start < end < lines.size, is_blank_spec(lines[end])
+  require every k in start..end { not is_blank_spec(lines[k]) }
   claim tidied(lines[..end + 1]) == tidied(lines[..start]) + lines[start..end] + [[]]
 
   filled_lines_are_kept(lines, start, end)
@@ -42,7 +42,7 @@ pub proof fn cutting_keeps_first_lines(text: [u8], cut: [u8]) {
   tidying_keeps_first_lines(first, lines)
 }
 
-// The comments, ranges and empty nodes that are before a word, or after the last one.
+// The asides that are before a word, or after the last one.
 spec fn asides_at(sentence: Sentence, at: Int) -> [Text] {
   if sentence.extras.words.get(at) is some(word) {
     word.lines_before
@@ -58,12 +58,12 @@ proof fn first_lines_are(lines: [[u8]], sentence: Sentence, at: Int) {
   require (lines_from(sentence, at) + [[]]).is_prefix_of(lines)
 
   spec count = asides_at(sentence, at).size
-  claim count < lines.size and not is_aside(lines[count])
+  claim count < lines.size and not is_aside_spec(lines[count])
   claim every k in 0..count {
-    lines[k] == asides_at(sentence, at)[k] and is_aside(lines[k])
+    lines[k] == asides_at(sentence, at)[k] and is_aside_spec(lines[k])
   }
 
-  claim is_spaces(lines[count]) == (at == sentence.links.items.size)
+  claim is_blank_spec(lines[count]) == (at == sentence.links.items.size)
   claim if at < sentence.links.items.size {
     lines[count].parts('\t') == columns_at(sentence, at)
       and (lines_from(sentence, at + 1) + [[]]).is_prefix_of(lines[count + 1..])
