@@ -1,6 +1,6 @@
 // Reads and writes trees in brackets, as in "(NP (D the) (N dog))".
 
-import ./escaping { ends_word, escaped, has_word, read_word, write_word }
+import ./escaping { ends_atom, escaped, has_atom, read_atom, write_atom }
 import ./faults {
   ReadError, ReadReason, WriteError, WriteReason, begins_with_mark, can_write_item, check_items,
   check_start, is_unbroken, is_unbroken_spec,
@@ -32,16 +32,16 @@ pub spec fn describes(reason: WriteReason, tree: Tree) -> Bool {
 }
 
 // Whether the text has a line for each tree, whose pieces build that tree.
-pub spec fn spells(text: [u8], trees: [Tree]) -> Bool {
-  any plan: Plan { spells_by(text, plan, trees) }
+pub spec fn is_written(text: [u8], trees: [Tree]) -> Bool {
+  any plan: Plan { is_written_by(text, plan, trees) }
 }
 
 pub fn read(text: Str) -> List<Tree> fails ReadError {
   claim every expected: List<Tree> {
-    if spells(text, expected) { succeeds and result == expected }
+    if is_written(text, expected) { succeeds and result == expected }
   } by {
     prove every plan: Plan {
-      if spells_by(text, plan, expected) { text.is_empty() or text[0] == '(' }
+      if is_written_by(text, plan, expected) { text.is_empty() or text[0] == '(' }
     } by {
       lines_begin_with_bracket(text, plan, expected)
     }
@@ -52,17 +52,18 @@ pub fn read(text: Str) -> List<Tree> fails ReadError {
   while at < text.size {
     invariant every plan: Plan {
       every expected: List<Tree> {
-        if spells_by(text, plan, expected) {
+        if is_written_by(text, plan, expected) {
           trees.size <= expected.size
             and trees == expected[..trees.size]
-            and at == lines_of(plan.rows[..trees.size]).size
+            and at == written_rows(plan.rows[..trees.size]).size
         }
       }
     }
 
     prove every plan: Plan {
       every expected: List<Tree> {
-        if spells_by(text, plan, expected) and at == lines_of(plan.rows[..trees.size]).size {
+        if is_written_by(text, plan, expected)
+            and at == written_rows(plan.rows[..trees.size]).size {
           trees.size < expected.size and has_line(text, at, plan.rows[trees.size].pieces)
         }
       }
@@ -88,7 +89,7 @@ fn read_tree(text: Str, edit at: Size) -> Tree fails ReadReason {
   claim every row: Row {
     every tree: Tree {
       if row.builds(tree) and has_line(text, old at, row.pieces) {
-        succeeds and result == tree and at == old at + line_of(row.pieces).size
+        succeeds and result == tree and at == old at + written_line(row.pieces).size
       }
     }
   }
@@ -110,7 +111,7 @@ fn read_tree(text: Str, edit at: Size) -> Tree fails ReadReason {
             and items.is_prefix_of(tree.items)
             and groups.is_prefix_of(tree.groups)
             and has_line(text, at, row.pieces[done..])
-            and at + line_of(row.pieces[done..]).size == old at + line_of(row.pieces).size
+            and at + written_line(row.pieces[done..]).size == old at + written_line(row.pieces).size
         }
       }
     }
@@ -145,7 +146,8 @@ fn read_piece(text: Str, edit at: Size) -> Piece fails ReadReason {
     if has_piece(text, old at, piece) {
       succeeds
         and result == piece
-        and text.bytes.skip(at, blanks) == text.bytes.skip(old at + spelling(piece).size, blanks)
+        and text.bytes.skip(at, blanks)
+          == text.bytes.skip(old at + written_piece(piece).size, blanks)
     }
   }
 
@@ -157,14 +159,14 @@ fn read_piece(text: Str, edit at: Size) -> Piece fails ReadReason {
 
   if text[at] != '(' { fail :stray_text }
   at = text.bytes.skip(at + 1, blanks)
-  kind = read_word(text, edit at, :kind)
+  kind = read_atom(text, edit at, :kind)
 
-  // Only an item has a second word.
+  // Only an item has a second atom.
   next = text.bytes.skip(at, blanks)
-  if next == text.size or ends_word.has(text[next]) { return :open(kind) }
+  if next == text.size or ends_atom.has(text[next]) { return :open(kind) }
 
   at = next
-  item = Item { kind, text: read_word(text, edit at, :text) }
+  item = Item { kind, text: read_atom(text, edit at, :text) }
   at = text.bytes.skip(at, blanks)
   if at == text.size { fail :unclosed_tree }
   if text[at] != ')' { fail :overfull_item }
@@ -174,7 +176,7 @@ fn read_piece(text: Str, edit at: Size) -> Piece fails ReadReason {
 
 pub fn write(trees: [Tree]) -> Text fails WriteError {
   claim succeeds == every tree in trees { can_write(tree) }
-  claim if succeeds { spells(result, trees) }
+  claim if succeeds { is_written(result, trees) }
   claim if fails WriteError(error) {
     error.sentence < trees.size and describes(error.reason, trees[error.sentence])
   }
@@ -182,7 +184,7 @@ pub fn write(trees: [Tree]) -> Text fails WriteError {
   spec var plan = Plan { rows: [] }
   var out = ""
   for sentence, tree in trees {
-    invariant spells_by(out, plan, trees[..sentence])
+    invariant is_written_by(out, plan, trees[..sentence])
 
     check(tree) catch reason { fail WriteError { sentence, reason } }
     pieces = pieces_of(tree)
@@ -242,10 +244,10 @@ fn pieces_of(tree: Tree) -> List<Piece> {
 }
 
 fn write_line(edit out: Text, pieces: [Piece]) {
-  claim out == old out + line_of(pieces)
+  claim out == old out + written_line(pieces)
 
   for at, piece in pieces {
-    invariant out + line_of(pieces[at..]) == old out + line_of(pieces)
+    invariant out + written_line(pieces[at..]) == old out + written_line(pieces)
 
     write_piece(edit out, piece)
     match pieces.get(at + 1) {
@@ -257,18 +259,18 @@ fn write_line(edit out: Text, pieces: [Piece]) {
 }
 
 fn write_piece(edit out: Text, piece: Piece) {
-  claim out == old out + spelling(piece)
+  claim out == old out + written_piece(piece)
 
   match piece {
     :open(kind) => {
       out.push('(')
-      write_word(edit out, kind, :kind)
+      write_atom(edit out, kind, :kind)
     }
     :item(item) => {
       out.push('(')
-      write_word(edit out, item.kind, :kind)
+      write_atom(edit out, item.kind, :kind)
       out.push(' ')
-      write_word(edit out, item.text, :text)
+      write_atom(edit out, item.text, :text)
       out.push(')')
     }
     :close => out.push(')')

@@ -1,4 +1,5 @@
-// How a kind or a text is spelled in brackets. Either one is called a word here.
+// How a kind or a text is written in brackets. Either one is called an atom. A spelling is what
+// stands for a round bracket in a text, -LRB- or -RRB-, or for a hyphen that would look like one.
 
 import ./faults { is_unbroken_spec }
 
@@ -7,7 +8,7 @@ part proofs/escaping
 // Only an item's text spells round brackets as a treebank does.
 pub type Role = kind | text
 
-pub const ends_word = ascii_set("() \t\r\n")
+pub const ends_atom = ascii_set("() \t\r\n")
 
 // A backslash before one of these stands for it. Any other backslash is itself.
 const escapable = ascii_set("() \\")
@@ -15,17 +16,17 @@ const escapable = ascii_set("() \\")
 // Every other byte is always written as it is.
 const may_change = ascii_set("() \\-")
 
-pub spec fn escaped(word: [u8], role: Role) -> [u8] {
-  claim result.size >= word.size
+pub spec fn escaped(atom: [u8], role: Role) -> [u8] {
+  claim result.size >= atom.size
 
-  if word.is_empty() { [] } else { first_escaped(word, role) + escaped(word[1..], role) }
+  if atom.is_empty() { [] } else { first_escaped(atom, role) + escaped(atom[1..], role) }
 }
 
 // How the first byte is written, which may depend on those after it.
-spec fn first_escaped(word: [u8], role: Role) -> [u8] {
-  require word.size > 0
+spec fn first_escaped(atom: [u8], role: Role) -> [u8] {
+  require atom.size > 0
 
-  if role == :kind { first_of_kind(word) } else { first_of_text(word) }
+  if role == :kind { first_of_kind(atom) } else { first_of_text(atom) }
 }
 
 // Spaces and round brackets get a backslash. So does a backslash that's last, or is before one of
@@ -63,80 +64,80 @@ spec fn has_letters(text: [u8], at: Int) -> Bool {
     and text.get(at + 2) == 'B'
 }
 
-// Whether the word is at this position, with a blank or a bracket after it.
-pub spec fn has_word(text: [u8], at: Int, word: [u8], role: Role) -> Bool {
-  end = at + escaped(word, role).size
-  is_unbroken_spec(word)
+// Whether the atom is at this position, with a blank or a bracket after it.
+pub spec fn has_atom(text: [u8], at: Int, atom: [u8], role: Role) -> Bool {
+  end = at + escaped(atom, role).size
+  is_unbroken_spec(atom)
     and 0 <= at
     and end < text.size
-    and appears_at(text, escaped(word, role), at)
-    and ends_word.has(text[end])
+    and appears_at(text, escaped(atom, role), at)
+    and ends_atom.has(text[end])
 }
 
-// Whether this is a word that a treebank could have, with no blank or round bracket, and no
+// Whether this is an atom that a treebank could have, with no blank or round bracket, and no
 // backslash at its end or before another.
-spec fn is_treebank_word(spelled: [u8]) -> Bool {
-  every at, byte in spelled {
-    not ends_word.has(byte)
-      and if byte == '\\' { at + 1 < spelled.size and spelled[at + 1] != '\\' }
+spec fn is_treebank_atom(written: [u8]) -> Bool {
+  every at, byte in written {
+    not ends_atom.has(byte)
+      and if byte == '\\' { at + 1 < written.size and written[at + 1] != '\\' }
   }
 }
 
-// What a treebank's word stands for.
-spec fn meaning_of(spelled: [u8]) -> [u8] {
-  decreases spelled.size
+// What a treebank's atom stands for.
+spec fn meaning_of(written: [u8]) -> [u8] {
+  decreases written.size
 
-  match spelled {
+  match written {
     [] => []
-    ['-', 'L', 'R', 'B', '-', ..] => ['('] + meaning_of(spelled[5..])
-    ['-', 'R', 'R', 'B', '-', ..] => [')'] + meaning_of(spelled[5..])
-    else => [spelled[0]] + meaning_of(spelled[1..])
+    ['-', 'L', 'R', 'B', '-', ..] => ['('] + meaning_of(written[5..])
+    ['-', 'R', 'R', 'B', '-', ..] => [')'] + meaning_of(written[5..])
+    else => [written[0]] + meaning_of(written[1..])
   }
 }
 
 // A treebank's kind is read as it is, and its text as what it stands for. Either would be written
 // the same way again.
-spec fn keeps_treebank_spelling(spelled: [u8], role: Role, word: [u8]) -> Bool {
-  if is_treebank_word(spelled) {
-    word == (if role == :text { meaning_of(spelled) } else { spelled })
-      and escaped(word, role) == spelled
+spec fn keeps_treebank_atom(written: [u8], role: Role, atom: [u8]) -> Bool {
+  if is_treebank_atom(written) {
+    atom == (if role == :text { meaning_of(written) } else { written })
+      and escaped(atom, role) == written
   }
 }
 
-// Reads the word at a position, which may be empty, and moves past it.
-pub fn read_word(text: Str, edit at: Size, role: Role) -> Text {
+// Reads the atom at a position, which may be empty, and moves past it.
+pub fn read_atom(text: Str, edit at: Size, role: Role) -> Text {
   proved require text.is_boundary(at)
   claim old at <= at <= text.size
   claim every expected: Text {
-    if has_word(text, old at, expected, role) {
+    if has_atom(text, old at, expected, role) {
       result == expected and at == old at + escaped(expected, role).size
     }
   } by {
-    word_reads_back(text, old at, expected, role)
+    atom_reads_back(text, old at, expected, role)
   }
 
-  claim keeps_treebank_spelling(text.bytes[old at..at], role, result) by {
-    treebank_words_are_read(text, old at, role)
-    if is_treebank_word(text.bytes[old at..at]) {
-      treebank_words_come_back(text.bytes[old at..at])
+  claim keeps_treebank_atom(text.bytes[old at..at], role, result) by {
+    treebank_atoms_are_read(text, old at, role)
+    if is_treebank_atom(text.bytes[old at..at]) {
+      treebank_atoms_come_back(text.bytes[old at..at])
       plain_kinds_are_left_alone(text.bytes[old at..at])
     }
   }
 
   // What's between from and at hasn't been added yet.
-  var word = "", from = at
-  while at < text.size and not ends_word.has(text[at]) {
+  var atom = "", from = at
+  while at < text.size and not ends_atom.has(text[at]) {
     invariant old at <= from <= at <= text.size, text.is_boundary(from)
-    invariant word_at(text, old at, role) == word + text.bytes[from..at] + word_at(text, at, role)
-    invariant word_end(text, old at, role) == word_end(text, at, role)
+    invariant atom_at(text, old at, role) == atom + text.bytes[from..at] + atom_at(text, at, role)
+    invariant atom_end(text, old at, role) == atom_end(text, at, role)
 
     if text[at] == '-' and role == :text and read_spelling(text.bytes[at..]) is some((char, size)) {
-      word.add(text[from..at])
-      word.push(char)
+      atom.add(text[from..at])
+      atom.push(char)
       at += size
       from = at
     } else if text[at] == '\\' and at + 1 < text.size and escapable.has(text[at + 1]) {
-      word.add(text[from..at])
+      atom.add(text[from..at])
       from = at + 1
       at += 2
     } else {
@@ -144,8 +145,8 @@ pub fn read_word(text: Str, edit at: Size, role: Role) -> Text {
     }
   }
 
-  word.add(text[from..at])
-  word
+  atom.add(text[from..at])
+  atom
 }
 
 // If this part of a text begins with a spelling, the character that it stands for, and its size.
@@ -158,33 +159,33 @@ fn read_spelling(rest: [u8]) -> (Ascii, Size)? {
   }
 }
 
-pub fn write_word(edit out: Text, word: Str, role: Role) {
-  claim out == old out + escaped(word, role)
+pub fn write_atom(edit out: Text, atom: Str, role: Role) {
+  claim out == old out + escaped(atom, role)
 
   var from: Size = 0
-  for at in 0..word.size {
-    invariant out + word.bytes[from..at] + escaped(word.bytes[at..], role)
-      == old out + escaped(word, role)
+  for at in 0..atom.size {
+    invariant out + atom.bytes[from..at] + escaped(atom.bytes[at..], role)
+      == old out + escaped(atom, role)
 
-    if not may_change.has(word[at]) { continue }
-    rest = word.bytes[at..]
+    if not may_change.has(atom[at]) { continue }
+    rest = atom.bytes[at..]
     escape = if role == :kind { escape_in_kind(rest) } else { escape_in_text(rest) }
     match escape {
       :plain => {}
       :backslash => {
-        out.add(word[from..at])
+        out.add(atom[from..at])
         out.push('\\')
         from = at
       }
       :spelled(spelling) => {
-        out.add(word[from..at])
+        out.add(atom[from..at])
         out.add(spelling)
         from = at + 1
       }
     }
   }
 
-  out.add(word[from..])
+  out.add(atom[from..])
 }
 
 // A byte is written as it is, or after a backslash, or is replaced by a spelling.

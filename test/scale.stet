@@ -106,7 +106,7 @@ fn row_is_built(size: Int) -> Bool {
 }
 
 // Texts that are long in other ways than by one sentence's items.
-type TextShape = many_sentences | long_word | many_spellings | long_comments | late_fault
+type TextShape = many_sentences | long_text | many_spellings | long_comments | late_fault
 
 fn texts_come_back(shape: TextShape, size: Int) -> Bool {
   word = "1\ta\ta\tN\tN\t_\t0\troot\t_\t_\n"
@@ -119,7 +119,7 @@ fn texts_come_back(shape: TextShape, size: Int) -> Bool {
         ("# text = dogs\n" + word + rest.join("") + "\n").repeat(size / 5),
       )
     }
-    :long_word => ("(N {`\\\ é\/`.repeat(size)})\n", word.replace("a", "é ".repeat(size)) + "\n")
+    :long_text => ("(N {`\\\ é\/`.repeat(size)})\n", word.replace("a", "é ".repeat(size)) + "\n")
     :many_spellings => ("(N {`-LRB-x-RRB--\\LRB--LRB_\-RRB-`.repeat(size)})\n", "")
     :long_comments => ("", "#\n".repeat(size) + word + "#\n".repeat(size) + "\n")
     :late_fault => {

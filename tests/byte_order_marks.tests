@@ -41,7 +41,7 @@ test "a later mark is named outside a tree, and is an ordinary character inside 
   expect phrases.read_brackets("(N {mark}a)")[0].items[0].text == "{mark}a"
 }
 
-test "a mark in a word is an ordinary character" {
+test "a mark in an item's text is an ordinary character" {
   line = "(N {mark}a)\n"
   trees = phrases.read_brackets(line)
   expect trees == [phrases.Tree.item("N", "{mark}a")]

@@ -1,11 +1,12 @@
-// How kinds and texts are read and written in brackets, with backslashes, -LRB- and -RRB-.
+// How an atom, which is a kind or a text, is read and written in brackets, with backslashes, -LRB-
+// and -RRB-.
 
 import phrases { Tree }
-import ./helpers/escaping { slowly_escaped, slowly_read, slowly_spelled }
+import ./helpers/escaping { slowly_read, slowly_written_kind, slowly_written_text }
 import ./helpers/faults { fault_in }
 import ./helpers/texts { acme, all_texts }
 
-fn unescaped(word: Str) -> Text { copy phrases.read_brackets("(N {word})")[0].items[0].text }
+fn unescaped(atom: Str) -> Text { copy phrases.read_brackets("(N {atom})")[0].items[0].text }
 
 test unescaped {
   `:\)`                   => ":)"
@@ -28,9 +29,9 @@ test "a treebank that doesn't escape its backslashes is misread, unless they're 
 
 test "doubling keeps every backslash, unless that looks like a broken-up spelling" {
   expect unescaped(`-\LRB-`.replace(`\`, `\\`)) == "-LRB-"
-  for word in all_texts(["-", "LRB", "-RRB-", `\`, "é"], each(1..7)) {
-    if word.contains(`-\LRB-`) { continue }
-    expect unescaped(word.replace(`\`, `\\`)).count(`\`) == word.count(`\`)
+  for atom in all_texts(["-", "LRB", "-RRB-", `\`, "é"], each(1..7)) {
+    if atom.contains(`-\LRB-`) { continue }
+    expect unescaped(atom.replace(`\`, `\\`)).count(`\`) == atom.count(`\`)
   }
 }
 
@@ -41,7 +42,7 @@ fn texts_in(line: Str) -> List<Text> {
   trees[0].items.map(item => item.text)
 }
 
-test "a treebank's words are round brackets, and its tags are left alone" {
+test "a treebank's texts are round brackets, and its tags are left alone" {
   expect texts_in(acme) == ["Acme", "(", "Ohio", ")"]
   expect phrases.read_brackets(acme)[0].items.map(item => item.kind)
     == ["NNP", "-LRB-", "NNP", "-RRB-"]
@@ -72,7 +73,7 @@ test "a backslash doesn't hide a spelling" {
   expect phrases.write_brackets([tree]) == `(SYM \-LRB-^o^-RRB-/)` + "\n"
 }
 
-test "a treebank's word doesn't gain a backslash before a spelling" {
+test "a treebank's text doesn't gain a backslash before a spelling" {
   expect texts_in(`(SYM \-LRB-^o^-RRB-/)` + "\n") == [`\(^o^)/`]
   expect texts_in(`(SYM -LRB-\-RRB-)` + "\n") == [`(\)`]
 }
@@ -88,43 +89,43 @@ test "a spelling that isn't meant is broken up, so that it reads back" {
     == ["-LRB-", "a-RRB-b", "-LRB)", "-LRB-RRB-"]
 }
 
-test "every short word is escaped by the rule, and reads back" {
-  for word in all_texts(["(", ")", " ", `\`, "é"], each(1..6)) {
-    tree = Tree.group(word, [Tree.item(word, word)])
-    escaped = slowly_escaped(word)
-    spelled = slowly_spelled(word)
+test "every short atom is escaped by the rule, and reads back" {
+  for atom in all_texts(["(", ")", " ", `\`, "é"], each(1..6)) {
+    tree = Tree.group(atom, [Tree.item(atom, atom)])
+    as_kind = slowly_written_kind(atom)
+    as_text = slowly_written_text(atom)
     text = phrases.write_brackets([tree])
-    expect text == "({escaped} ({escaped} {spelled}))\n"
+    expect text == "({as_kind} ({as_kind} {as_text}))\n"
     expect phrases.read_brackets(text) == [tree]
-    expect phrases.read_brackets("({escaped} ({escaped} {escaped}))") == [tree]
+    expect phrases.read_brackets("({as_kind} ({as_kind} {as_kind}))") == [tree]
   }
 }
 
-test "every short word is read as the model says, unless it has a broken-up spelling" {
-  for word in all_texts(["-", "LRB", "-RRB", `\-`, `\\`, `\(`], each(1..6)) {
-    item = phrases.read_brackets("({word} {word})")[0].items[0]
-    expect item.kind == slowly_read(word, false)
-    if not word.contains(`-\\LRB-`) { expect item.text == slowly_read(word, true) }
+test "every short atom is read as the model says, unless it has a broken-up spelling" {
+  for atom in all_texts(["-", "LRB", "-RRB", `\-`, `\\`, `\(`], each(1..6)) {
+    item = phrases.read_brackets("({atom} {atom})")[0].items[0]
+    expect item.kind == slowly_read(atom, false)
+    if not atom.contains(`-\\LRB-`) { expect item.text == slowly_read(atom, true) }
   }
 }
 
 test "every short text reads back, and is written as the model says if that reads back" {
-  for word in all_texts(["-", "LRB", "-RRB", `\`, "(", ")"], each(1..7)) {
-    tree = Tree.item(word, word)
+  for atom in all_texts(["-", "LRB", "-RRB", `\`, "(", ")"], each(1..7)) {
+    tree = Tree.item(atom, atom)
     written = phrases.write_brackets([tree])
     expect phrases.read_brackets(written) == [tree]
 
-    escaped = slowly_escaped(word)
-    spelled = slowly_spelled(word)
-    expect written.starts_with("({escaped} ")
-    expect (written == "({escaped} {spelled})\n") == (slowly_read(spelled, true) == word)
+    as_kind = slowly_written_kind(atom)
+    as_text = slowly_written_text(atom)
+    expect written.starts_with("({as_kind} ")
+    expect (written == "({as_kind} {as_text})\n") == (slowly_read(as_text, true) == atom)
   }
 }
 
-test "every short word is spelled the same way again, unless a backslash is last or doubled" {
-  for word in all_texts(["-", "LRB", "-RRB", "-LRB-", "é", `\`], each(1..6)) {
-    if word.ends_with(`\`) or word.contains(`\\`) { continue }
-    line = "({word} {word})\n"
+test "every short atom is written the same way again, unless a backslash is last or doubled" {
+  for atom in all_texts(["-", "LRB", "-RRB", "-LRB-", "é", `\`], each(1..6)) {
+    if atom.ends_with(`\`) or atom.contains(`\\`) { continue }
+    line = "({atom} {atom})\n"
     expect phrases.write_brackets(phrases.read_brackets(line)) == line
   }
 }

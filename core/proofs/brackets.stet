@@ -37,7 +37,7 @@ spec fn finishes(
   first = pieces.first()
     else return open.is_empty() and items == tree.items.size and groups == tree.groups.size
   rest = pieces[1..]
-  is_sound(first) and match first {
+  can_write_piece(first) and match first {
     :open(kind) => rest.size > 0
       and finishes(rest, open + [OpenGroup { kind, start: items }], items, groups, tree)
     :item(item) => items < tree.items.size
@@ -52,7 +52,7 @@ spec fn finishes(
   }
 }
 
-spec fn is_sound(piece: Piece) -> Bool {
+spec fn can_write_piece(piece: Piece) -> Bool {
   match piece {
     :open(kind) => is_unbroken_spec(kind)
     :item(item) => can_write_item(item)
@@ -60,7 +60,7 @@ spec fn is_sound(piece: Piece) -> Bool {
   }
 }
 
-spec fn spelling(piece: Piece) -> [u8] {
+spec fn written_piece(piece: Piece) -> [u8] {
   claim result.size > 0 and result[0] == if piece is :close { ')' } else { '(' }
 
   match piece {
@@ -74,36 +74,36 @@ spec fn gap_before(rest: [Piece]) -> [u8] {
   if rest.is_empty() { ['\n'] } else if rest[0] is :close { [] } else { [' '] }
 }
 
-spec fn line_of(pieces: [Piece]) -> [u8] {
-  claim if pieces.size > 0 { result.size > 0 and result[0] == spelling(pieces[0])[0] }
+spec fn written_line(pieces: [Piece]) -> [u8] {
+  claim if pieces.size > 0 { result.size > 0 and result[0] == written_piece(pieces[0])[0] }
 
   first = pieces.first() else return []
-  spelling(first) + gap_before(pieces[1..]) + line_of(pieces[1..])
+  written_piece(first) + gap_before(pieces[1..]) + written_line(pieces[1..])
 }
 
-spec fn lines_of(rows: [Row]) -> [u8] { rows.flat_map(row => line_of(row.pieces)) }
+spec fn written_rows(rows: [Row]) -> [u8] { rows.flat_map(row => written_line(row.pieces)) }
 
-spec fn spells_by(text: [u8], plan: Plan, trees: [Tree]) -> Bool {
-  text == lines_of(plan.rows)
+spec fn is_written_by(text: [u8], plan: Plan, trees: [Tree]) -> Bool {
+  text == written_rows(plan.rows)
     and plan.rows.size == trees.size
     and every at in 0..trees.size { plan.rows[at].builds(trees[at]) }
 }
 
 // So what's written never begins with a byte order mark.
 proof fn lines_begin_with_bracket(text: [u8], plan: Plan, trees: [Tree]) {
-  claim if spells_by(text, plan, trees) { text.is_empty() or text[0] == '(' }
+  claim if is_written_by(text, plan, trees) { text.is_empty() or text[0] == '(' }
 
-  if spells_by(text, plan, trees) and trees.size > 0 {
+  if is_written_by(text, plan, trees) and trees.size > 0 {
     prove plan.rows[0].builds(trees[0])
-    prove text == line_of(plan.rows[0].pieces) + lines_of(plan.rows[1..])
+    prove text == written_line(plan.rows[0].pieces) + written_rows(plan.rows[1..])
   }
 }
 
 // Whether the piece is at this position, and can't be taken for the start of a longer one.
 spec fn has_piece(text: [u8], at: Int, piece: Piece) -> Bool {
-  end = at + spelling(piece).size
-  is_sound(piece)
-    and appears_at(text, spelling(piece), at)
+  end = at + written_piece(piece).size
+  can_write_piece(piece)
+    and appears_at(text, written_piece(piece), at)
     and if piece is :open(_) {
       text.get(end) == ')' or (text.get(end) == ' ' and text.get(end + 1) == '(')
     }
@@ -111,21 +111,21 @@ spec fn has_piece(text: [u8], at: Int, piece: Piece) -> Bool {
 
 // Whether the pieces are at this position, with no blank after their line.
 spec fn has_line(text: [u8], at: Int, pieces: [Piece]) -> Bool {
-  end = at + line_of(pieces).size
-  appears_at(text, line_of(pieces), at) and (end == text.size or not blanks.has(text[end]))
+  end = at + written_line(pieces).size
+  appears_at(text, written_line(pieces), at) and (end == text.size or not blanks.has(text[end]))
 }
 
 // A line begins with its first piece, and after the blanks that follow, it has the others.
 spec fn steps_on(text: [u8], at: Int, pieces: [Piece]) -> Bool {
   if pieces.size > 0
       and has_line(text, at, pieces)
-      and is_sound(pieces[0])
+      and can_write_piece(pieces[0])
       and (pieces.size > 1 or pieces[0] is not :open(_)) {
-    end = at + spelling(pieces[0]).size
+    end = at + written_piece(pieces[0]).size
     next = end + gap_before(pieces[1..]).size
     has_piece(text, at, pieces[0])
       and text.skip(end, blanks) == next
       and has_line(text, next, pieces[1..])
-      and next + line_of(pieces[1..]).size == at + line_of(pieces).size
+      and next + written_line(pieces[1..]).size == at + written_line(pieces).size
   }
 }

@@ -1,28 +1,28 @@
 // Slow, plain models of how a kind or a text is written and read in brackets.
 
 // The rule for writing a kind in brackets, a character at a time.
-pub fn slowly_escaped(word: Str) -> Text {
-  chars = word.char_list()
-  var escaped = ""
+pub fn slowly_written_kind(atom: Str) -> Text {
+  chars = atom.char_list()
+  var written = ""
   for at, char in chars {
-    if char is '(' | ')' | ' ' { escaped.add(`\`) }
+    if char is '(' | ')' | ' ' { written.add(`\`) }
     if char == '\\' and (at == chars.size - 1 or chars[at + 1] is '(' | ')' | ' ' | '\\') {
-      escaped.add(`\`)
+      written.add(`\`)
     }
 
-    escaped.push_char(char)
+    written.push_char(char)
   }
 
-  escaped
+  written
 }
 
 // The rule for writing an item's text, which knows nothing of breaking up a spelling.
-pub fn slowly_spelled(word: Str) -> Text {
-  chars = word.char_list()
-  var spelled = ""
+pub fn slowly_written_text(atom: Str) -> Text {
+  chars = atom.char_list()
+  var written = ""
   for at, char in chars {
     is_doubled = at == chars.size - 1 or chars[at + 1] is ' ' | '\\'
-    spelled.add(match char {
+    written.add(match char {
       '(' => "-LRB-"
       ')' => "-RRB-"
       ' ' => `\ `
@@ -31,16 +31,16 @@ pub fn slowly_spelled(word: Str) -> Text {
     })
   }
 
-  spelled
+  written
 }
 
 // The rule for reading a kind or a text, which knows nothing of breaking up a spelling.
-pub fn slowly_read(word: Str, is_text: Bool) -> Text {
+pub fn slowly_read(atom: Str, is_text: Bool) -> Text {
   var meanings: List<(Str, Str)> = [(`\(`, "("), (`\)`, ")"), (`\ `, " "), (`\\`, `\`)]
   if is_text { meanings += [("-LRB-", "("), ("-RRB-", ")")] }
-  for (spelling, meaning) in meanings {
-    if word.strip_prefix(spelling) is some(rest) { return meaning + slowly_read(rest, is_text) }
+  for (written, meaning) in meanings {
+    if atom.strip_prefix(written) is some(rest) { return meaning + slowly_read(rest, is_text) }
   }
 
-  if word.is_empty() { "" } else { word[..1] + slowly_read(word[1..], is_text) }
+  if atom.is_empty() { "" } else { atom[..1] + slowly_read(atom[1..], is_text) }
 }
