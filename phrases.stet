@@ -41,13 +41,13 @@ pub type NoLeader = rules.NoLeader
 
 pub type Lift = lifting.Lift
 pub type Spine = linking.Spine
-pub type WrongRecord = linking.WrongRecord
 
 pub type Sentence = extras.Sentence
 pub type Extras = extras.Extras
 pub type WordExtras = extras.WordExtras
 pub type KindColumn = extras.KindColumn
 
+pub type WrongRecord = faults.WrongRecord
 pub type ReadError = faults.ReadError
 pub type ReadReason = faults.ReadReason
 pub type WriteError = faults.WriteError

@@ -2,9 +2,9 @@
 
 import ./core/conllu_reader
 import ./core/conllu_spec { lines_in, lines_of, without_blanks }
-import ./core/faults { is_unbroken_spec }
 import ./core/grouping { have_same_ranges }
 import ./core/lifting
+import ./core/writable { is_unbroken_spec }
 import ./phrases { KindColumn, Links, Rules, Sentence, Tree }
 
 // Groups that are turned into links, and back with the record, are exactly what they were.

@@ -1,12 +1,11 @@
 // Reads and writes trees in brackets, as in "(NP (D the) (N dog))".
 
-import ./escaping { ends_atom, escaped, has_atom, read_atom, write_atom }
-import ./faults {
-  ReadError, ReadReason, WriteError, WriteReason, begins_with_mark, can_write_item, check_items,
-  check_start, is_unbroken, is_unbroken_spec,
-}
+import ./byte_order_marks { begins_with_mark, check_start }
+import ./escaping { ends_atom, escaped, read_atom, write_atom }
+import ./faults { ReadError, ReadReason, WriteError, WriteReason }
 import ./item { Item }
 import ./tree { Group, Tree, are_nested }
+import ./writable { can_write_item, check_items, describes_item, is_unbroken, is_unbroken_spec }
 
 part proofs/brackets
 
@@ -27,7 +26,7 @@ pub spec fn can_write(tree: Tree) -> Bool {
 pub spec fn describes(reason: WriteReason, tree: Tree) -> Bool {
   match reason {
     :break_in_group(at) => at < tree.groups.size and not is_unbroken_spec(tree.groups[at].kind)
-    else => reason.describes_item(tree.items)
+    else => describes_item(reason, tree.items)
   }
 }
 

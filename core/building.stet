@@ -1,6 +1,7 @@
 // Turns links into groups, given the spine of each item.
 
-import ./linking { Spine, WrongRecord, are_heads, are_spines, group_joined, led_by }
+import ./faults { WrongRecord }
+import ./linking { Spine, are_heads, are_spines, group_joined, led_by }
 import ./links { Links }
 import ./rules { are_leaders }
 import ./tree { Group, Tree, is_tree }

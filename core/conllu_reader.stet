@@ -1,18 +1,17 @@
 // Reads links from CoNLL-U, which has a line of ten columns for each word.
 
 import ./asides { is_aside }
+import ./byte_order_marks { begins_with_mark, check_start }
 import ./conllu_spec {
   all_but_last, bytes_of, can_write, can_write_all, can_write_word_spec, columns_at, columns_of,
   ended, head_number, is_aside_spec, is_blank_spec, is_digits_spec, is_one_line, keeps_lines,
   lines_from, lines_in, lines_of, tidied, without_blanks,
 }
 import ./extras { Extras, KindColumn, Sentence, WordExtras }
-import ./faults {
-  ReadError, ReadReason, begins_with_mark, can_write_item, check_start, is_filled_spec,
-  is_unbroken_spec,
-}
+import ./faults { ReadError, ReadReason }
 import ./item { Item }
 import ./links { Links, has_one_root, heads_decide_the_rest, is_ranked }
+import ./writable { can_write_item, is_filled_spec, is_unbroken_spec }
 
 part proofs/conllu_reader, proofs/cutting
 

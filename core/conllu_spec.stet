@@ -1,8 +1,9 @@
 // What CoNLL-U is, for the claims about reading and writing it.
 
 import ./extras { KindColumn, Sentence, WordExtras }
-import ./faults { WriteReason, can_write_item, is_filled_spec }
+import ./faults { WriteReason }
 import ./item { Item }
+import ./writable { can_write_item, describes_item, is_filled_spec }
 
 // A text's lines, without their ends.
 pub spec fn lines_in(text: [u8]) -> [[u8]] { text.parts('\n').map(line => without_return(line)) }
@@ -121,7 +122,7 @@ pub spec fn describes(reason: WriteReason, sentence: Sentence, kind_column: Kind
     :wrong_extras_count => extras.words.size != links.items.size
     :damaged_word(at) => at < extras.words.size and not can_write_word_spec(extras.words[at])
     :damaged_lines_after => any line in extras.lines_after { not is_aside_spec(line) }
-    else => reason.describes_item(links.items)
+    else => describes_item(reason, links.items)
   }
 }
 

@@ -6,8 +6,9 @@ import ./conllu_spec {
   lines_of,
 }
 import ./extras { KindColumn, Sentence, WordExtras }
-import ./faults { WriteError, WriteReason, check_items, is_unbroken }
+import ./faults { WriteError, WriteReason }
 import ./item { Item }
+import ./writable { check_items, is_filled }
 
 pub fn write(sentences: [Sentence]) -> Text fails WriteError {
   claim succeeds
@@ -65,8 +66,6 @@ fn can_write_word(word: WordExtras) -> Bool {
     and is_filled(word.enhanced)
     and is_filled(word.misc)
 }
-
-fn is_filled(text: Str) -> Bool { not text.is_empty() and is_unbroken(text) }
 
 fn write_sentence(edit out: Text, sentence: Sentence) {
   proved require sentence.extras.words.size == sentence.links.items.size

@@ -1,7 +1,7 @@
 // How a kind or a text is written in brackets. Either one is called an atom. A spelling is what
 // stands for a round bracket in a text, -LRB- or -RRB-, or for a hyphen that would look like one.
 
-import ./faults { is_unbroken_spec }
+import ./writable { is_unbroken_spec }
 
 part proofs/escaping
 
@@ -65,7 +65,7 @@ spec fn has_letters(text: [u8], at: Int) -> Bool {
 }
 
 // Whether the atom is at this position, with a blank or a bracket after it.
-pub spec fn has_atom(text: [u8], at: Int, atom: [u8], role: Role) -> Bool {
+spec fn has_atom(text: [u8], at: Int, atom: [u8], role: Role) -> Bool {
   end = at + escaped(atom, role).size
   is_unbroken_spec(atom)
     and 0 <= at

@@ -1,7 +1,14 @@
-// Why a text can't be read, or a sentence can't be written.
+// The errors that several modules raise: a record doesn't fit, a text can't be read, or a sentence
+// can't be written.
 
-import ./item { Item }
 import ./links { LinksError }
+
+// A record doesn't fit the tree or the links that it was given with.
+pub data WrongRecord {}
+
+WrongRecord is Shown {
+  fn text(self) -> Text { "the record doesn't fit what it was given with" }
+}
 
 // The first fault in a text. Lines count from 1.
 pub data ReadError { line: Int, reason: ReadReason }
@@ -54,13 +61,6 @@ ReadReason is Shown {
   }
 }
 
-// CoNLL-U that lost a byte order mark wouldn't come back line for line, so neither form skips one.
-pub fn check_start(text: Str) fails ReadError {
-  if begins_with_mark(text) { fail ReadError { line: 1, reason: :byte_order_mark } }
-}
-
-pub fn begins_with_mark(text: [u8]) -> Bool { text.starts_with("\u{feff}") }
-
 // sentence is a position in the list that was to be written.
 pub data WriteError { sentence: Size, reason: WriteReason }
 
@@ -89,42 +89,5 @@ WriteReason is Shown {
       :damaged_word(item) => "the extras of item {item} wouldn't read back"
       :damaged_lines_after => "the extras' lines after the last item wouldn't read back"
     }
-  }
-}
-
-// Whether the text is free of tabs and line breaks, which neither form can escape.
-pub spec fn is_unbroken_spec(text: [u8]) -> Bool {
-  every byte in text { byte != '\t' and byte != '\n' and byte != '\r' }
-}
-
-pub spec fn is_filled_spec(text: [u8]) -> Bool { text.size > 0 and is_unbroken_spec(text) }
-
-pub spec fn can_write_item(item: Item) -> Bool {
-  is_filled_spec(item.kind) and is_filled_spec(item.text)
-}
-
-// Whether the reason names an item, and what it says of that item is true.
-pub spec fn WriteReason.describes_item(self, items: [Item]) -> Bool {
-  match self {
-    :empty_item(at) => at < items.size and (items[at].kind.size == 0 or items[at].text.size == 0)
-    :break_in_item(at) => at < items.size
-      and not (is_unbroken_spec(items[at].kind) and is_unbroken_spec(items[at].text))
-    else => false
-  }
-}
-
-pub fn is_unbroken(text: Str) -> Bool {
-  claim result == is_unbroken_spec(text)
-
-  not (text.has('\t') or text.has('\n') or text.has('\r'))
-}
-
-pub fn check_items(items: [Item]) fails WriteReason {
-  claim succeeds == every item in items { can_write_item(item) }
-  claim if fails WriteReason(reason) { reason.describes_item(items) }
-
-  for at, item in items {
-    if item.kind.is_empty() or item.text.is_empty() { fail :empty_item(at) }
-    if not (is_unbroken(item.kind) and is_unbroken(item.text)) { fail :break_in_item(at) }
   }
 }

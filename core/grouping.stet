@@ -1,8 +1,9 @@
 // Makes groups for links that never had any. Each item that has dependents leads one flat group.
 
 import ./building { counts_grow, is_source }
+import ./faults { WrongRecord }
 import ./item { Item }
-import ./linking { Spine, WrongRecord, are_heads, are_spines, group_joined, led_by }
+import ./linking { Spine, are_heads, group_joined, led_by }
 import ./links { Links, ancestors_are_in_line, descent_is_transitive, is_under_root }
 import ./rules { are_leaders }
 import ./tree { Group, Tree, is_tree }

@@ -6,7 +6,7 @@
 
 import json { Json }
 import ./ancestry { Family }
-import ./linking { WrongRecord }
+import ./faults { WrongRecord }
 import ./links {
   Links, descent_is_transitive, has_one_root, heads_decide_the_rest, is_ranked, is_under_root,
 }

@@ -1,6 +1,7 @@
 // Turns groups into links, given the leader of each group.
 
 import json { Json }
+import ./faults { WrongRecord }
 import ./links { Links, is_ranked }
 import ./rules { are_leaders, is_free }
 import ./tree { Group, Tree }
@@ -11,13 +12,6 @@ part proofs/linking
 // the innermost out. level says which of its head's groups it joins, as a position in the head's
 // kinds. The root's level is 0.
 pub data Spine is Json { kinds: List<Text> = [], level: Size = 0 }
-
-// A record doesn't fit the tree or the links that it was given with.
-pub data WrongRecord {}
-
-WrongRecord is Shown {
-  fn text(self) -> Text { "the record doesn't fit what it was given with" }
-}
 
 // The smallest group that holds an item but isn't led by it, or groups.size if there's none.
 pub spec fn group_joined(groups: [Group], leaders: [Size], item: Int) -> Int {

@@ -1,4 +1,4 @@
-import phrases { Group, Item, ReadReason, Tree, WriteError }
+import phrases { Group, ReadReason, Tree, WriteError }
 import ./helpers/faults { fault_in }
 import ./helpers/texts { all_texts }
 import ./helpers/trees { Shape, all_shapes, in_brackets, sample }
