@@ -23,6 +23,8 @@
 12. No text, tree, links or extras make reading or writing panic.
 
 ## Other rules
+These are the ones that SPEC.md, README.md and its REFERENCE.md leave out.
+
 Converting:
 - An empty sequence has no root, so it's refused, and so is a forest. One item with no group is a tree.
 - `Tree.new` refuses groups that are out of order and doesn't sort them, since only their order says

@@ -1,186 +1,86 @@
 # phrases
-Converts between two ways of analyzing a sequence, such as a sentence or a melody: nested groups (a
-`Tree`), and direct links from each item to its head (`Links`). Each conversion also returns a
+This package converts between two ways of analyzing a sentence, or any other sequence of items. A
+`Tree` has nested groups, as a treebank does, and is read and written in brackets. `Links` join each
+item directly to its head, and are read and written in CoNLL-U. Each conversion also returns a
 record of what the other form can't hold, and with that record the original comes back exactly.
-It also reads and writes trees in brackets, and links in CoNLL-U.
 
 Add it to a Stet program with `stet add DIR local/phrases`, where DIR is this folder.
 
-```stet
-import local/phrases { Item, Links, Rules, Tree }
-
-fn main() {
-  // From groups to links. The rules say which child leads each kind of group.
-  subject = Tree.group("NP", [Tree.item("D", "the"), Tree.item("N", "dog")])
-  tree = Tree.group("S", [subject, Tree.item("V", "barked")])
-
-  var rules = Rules {}
-  rules.by_kind["S"] = [:first_of(["VP", "V"])]
-  rules.by_kind["NP"] = [:last_of(["N"]), :last]
-
-  (links, tree_record) = phrases.to_links(tree, rules)
-  Console.print("{links.heads == [1, 2, none]}")                        // true
-  Console.print("{phrases.restore_tree(links, tree_record) == tree}")  // true
-
-  // From links to groups. "that bites" depends on "dog", but "barked" is in the way.
-  words = [("D", "a"), ("N", "dog"), ("V", "barked"), ("R", "that"), ("V", "bites")]
-  crossed = Links.new(words.map(((kind, text)) => Item { kind, text }), [1, 2, none, 4, 1])
-
-  (grouped, links_record) = phrases.to_tree(crossed, Map.of_pairs([("N", "NP"), ("V", "S")]))
-  Console.print("{grouped}")  // (S (NP (D a) (N dog)) (V barked) (S (R that) (V bites)))
-  Console.print("{phrases.restore_links(grouped, links_record) == crossed}")  // true
-}
-```
-
 ## From a treebank to CoNLL-U, and back
+You give rules that say which child leads each kind of group, and the other children are linked to
+that one. CoNLL-U doesn't hold the groups, so keep each tree's record if you want them back.
+
 ```stet
-import local/phrases { Rules, Sentence }
+import local/phrases { Rules, Sentence, Tree }
 
 fn main() {
-  // From brackets to CoNLL-U. A treebank's tags usually go in column 5, which is :xpos.
+  treebank = "( (S (NP (DT the) (NN dog)) (VP (VBD barked))))\n"
+
+  // An S is led by its first VP, and an NP by its last child. An only child needs no rule.
   var rules = Rules {}
   rules.by_kind["S"] = [:first_of(["VP"])]
   rules.by_kind["NP"] = [:last]
 
-  trees = phrases.read_brackets("( (S (NP (DT the) (NN dog)) (VP (VBD barked))) )")
-  sentences = trees.map(tree => Sentence.bare(phrases.to_links(tree, rules).0, :xpos))
+  // A treebank's tags usually go in column 5, which is :xpos.
+  var sentences = List<Sentence>(), records = List<phrases.TreeRecord>()
+  for tree in phrases.read_brackets(treebank) {
+    (links, record) = phrases.to_links(tree, rules)
+    sentences.push(Sentence.bare(links, :xpos))
+    records.push(record)
+  }
+
   conllu = phrases.write_conllu(sentences)
   Console.print(conllu)
-  // 1  the     _  _  DT   _  2  _  _  _
-  // 2  dog     _  _  NN   _  3  _  _  _
-  // 3  barked  _  _  VBD  _  0  _  _  _
 
-  // From CoNLL-U to brackets.
-  for sentence in phrases.read_conllu(conllu, :xpos) {
-    (tree, record) = phrases.to_tree(sentence.links, Map.of_pairs([("NN", "NP"), ("VBD", "S")]))
-    brackets = phrases.write_brackets([tree])
-    Console.print(brackets)  // (S (NP (DT the) (NN dog)) (VBD barked))
-
-    // With the record and the extras, the same lines come back.
-    links = phrases.restore_links(phrases.read_brackets(brackets)[0], record)
-    back = phrases.write_conllu([Sentence { links, extras: sentence.extras }])
-    Console.print("{back == conllu}")  // true
+  // To go back, read the same column, and give each sentence its own record.
+  var trees = List<Tree>()
+  for at, sentence in phrases.read_conllu(conllu, :xpos) {
+    trees.push(phrases.restore_tree(sentence.links, records[at]))
   }
+
+  Console.print(phrases.write_brackets(trees))
 }
 ```
 
-These brackets have one flat group for each head, since CoNLL-U doesn't hold the treebank's groups.
-To get those back, keep the record from `to_links` and give it to `restore_tree`.
+It prints the CoNLL-U, and then the tree that it began with:
 
-demo/main.stet is another program that uses the package.
+```text
+1	the	_	_	DT	_	2	_	_	_
+2	dog	_	_	NN	_	3	_	_	_
+3	barked	_	_	VBD	_	0	_	_	_
 
-## The calls
-| Call | What it does |
-|-|-|
-| `to_links(tree, rules)` | Links every other child's leader to the leader of its group. It fails with `NoLeader` if the rules pick no child of some group. |
-| `restore_tree(links, record)` | Undoes `to_links`. |
-| `to_tree(links, group_kinds)` | Lifts, and then gives each item that has dependents a group of itself and its descendants. The optional Map names a group by its leader's kind. A group that it doesn't name has that kind itself. |
-| `restore_links(tree, record)` | Undoes `to_tree`. |
-| `lift(links)` | Only lifts, and returns links that don't cross and the list of changes. |
-| `lower(links, lifts)` | Undoes `lift`. |
-| `read_brackets(text)`, `write_brackets(trees)` | Read and write any number of trees. |
-| `read_conllu(text, kind_column)`, `write_conllu(sentences)` | Read and write any number of sentences, each with its `links` and its `extras`. An item's kind is in column 4 (`:upos`) unless you pass `:xpos`, for column 5. |
 
-**Items** have a kind and a text, and are known by their positions, which count from 0 and never
-change. So keep anything else about them, such as the label of each one's link, in a list of your
-own.
+( (S (NP (DT the) (NN dog)) (VP (VBD barked))))
+```
 
-**A Tree** is made by `Tree.item` and `Tree.group`, or all at once by `Tree.new(items, groups)`.
-There each `Group { kind, start, end }` covers `start..end`, and the groups are listed in the order
-that their brackets would close. Read one by `items` and `groups`, or walk it by `root()`,
-`children(group)` and `kind(node)`. Printing one gives brackets for people, with nothing escaped, so
-use `write_brackets` for text that will be read back.
+If your rules pick no child of some group, `to_links` fails and names that group. A text that can't
+be read is refused whole, with the line and the reason of its first fault. Records can be saved as
+JSON.
 
-**Links** are made by `Links.new(items, heads)`, where the root's head is `none`. They may cross.
-Read them by `items`, `heads`, `root`, `depths` and `dependents()`.
+If you begin with CoNLL-U, there's no record of any groups. Then `to_tree` makes one flat group for
+each head, after lifting any links that cross to a higher item, and `restore_links` undoes that.
+[REFERENCE.md](REFERENCE.md) has an example, and describes every call and both formats.
 
-**Rules** have a list of picks for each kind of group: `:first`, `:last`, `:first_of(kinds)` and
-`:last_of(kinds)`. They're tried in order, and then those in `fallback`, until one finds a child. An
-only child always leads. `rules.leaders(tree)` gives the item that leads each group.
-
-**Lifting.** A link skips over an outsider if some item between its ends doesn't descend from its
-head. Such a link is moved up to the nearest ancestor from which it skips none.
-
-**Records** are plain data. The three calls that undo fail with `WrongRecord` if the record doesn't
-fit, which means that nothing converts to what they were given and that record. `restore_tree`
-doesn't know your rules, so it takes any child as a group's leading one. And a record has no
-checksum, so one from another sequence is accepted if it happens to fit. You may change the items'
-texts and kinds in between, and the kinds of `to_tree`'s groups.
-
-**Brackets.** An item is `(kind text)`, and a group is `(kind child child …)`. A group needs a
-child, but its kind may be empty, and a treebank's outer `( (S …) )` is kept as a group. Spaces,
-tabs and line breaks only separate, and each tree is written on one line. In a kind or a text, a
-backslash before a round bracket, a space or a backslash stands for that character. Any other is
-itself, so `1\/2` is read and written untouched.
-
-So a treebank that doesn't escape its backslashes is misread, and the text can't show which was
-meant. `(N \\server\share)` loses one, and `(S (NFP :\))` is refused as never closed. To get round
-it, double every backslash before reading. The exception is a text that has `-\LRB-` or `-\RRB-` in
-it. Leave that backslash single, since two there would break up a spelling (below) and be dropped.
-
-**Round brackets** in an item's text are spelled as treebanks do. From left to right, `-LRB-` is
-read as `(` and `-RRB-` as `)`, even as part of a text, so `f(x)` is written `f-LRB-x-RRB-`. `\(`
-and `\)` are still read, and `-LSB-` and the like are ordinary text. Kinds are left alone: the tag
-`-LRB-` stays `-LRB-`, and a round bracket in a kind is written with a backslash. A backslash just
-before a text's round bracket isn't doubled, so the text `\(` is written `\-LRB-`. `\\-LRB-` reads
-as that too.
-
-If a text really has `-LRB` or `-RRB` before a hyphen or a round bracket, two backslashes break up
-the spelling, so that it reads back. The text `-LRB-` is written `-\\LRB-`, which other tools won't
-take for a bracket. So if older CoNLL-U has the word `-LRB-` for a bracket, change it to `(` first.
-
-**CoNLL-U.** A word's line has ten columns between tabs, none empty. Column 1 counts from 1, column
-2 is the text, and column 7 is the head's number, or 0 for the root. Nothing is escaped, and links
-that cross aren't lifted. Each sentence is written with one blank line after it. Reading also
-accepts CRLF, spare blank lines, and a text with no sentences. `_` is a kind like any other, so
-reading the wrong column gives no warning.
-
-Every sentence, the last too, needs a blank line after it, and that line needs its own line feed.
-Otherwise the text may have lost words, so it's refused with `:cut_short`. To read such a text that
-you trust, add two line feeds to it. A cut between sentences can't be seen.
-
-**Extras** are all the rest. `extras.words[position]` has a word's `lemma`, `other_tag`, `features`,
-`label`, `enhanced` and `misc` columns, and in `lines_before` the comments, ranges and empty nodes
-just above it. Those after the last word are in `extras.lines_after`. Writing
-`Sentence { links, extras }` puts them back as they were, around the heads, texts and kinds that the
-links have now, with the kind in `extras.kind_column`. For links that have no extras,
-`Sentence.bare(links, kind_column)` fills the other columns with `_`. Extras from another sentence
-are accepted if it has as many words, so take care to keep each with its own links.
-
-**Faults.** Bad text is refused whole, by a `ReadError` that has the `reason` and the `line` of the
-first fault, counted from 1. For an unclosed tree, or a sentence that's cut short, has no words or
-has heads that don't make one tree, that's the line where it begins. A fault in one of a sentence's
-lines comes before those three, which come in that order.
-
-A text that begins with a byte order mark is refused at line 1, with `:byte_order_mark`. A later
-mark, as in joined files, is refused at its own line with `:stray_mark` if it begins a line of
-CoNLL-U or stands outside any tree in brackets. Anywhere else, it's an ordinary character.
-
-Writing refuses an item whose kind or text is empty, a tab or a line break in any kind or text, and
-extras that are damaged or are for another number of items. It also refuses sentences with different
-kind columns in one text, since no read would give back all their links. To merge them anyway, write
-them apart and join the texts. A `WriteError` has the `sentence`, and a `reason` that names the item
-or group. Those are positions, so they count from 0.
-
-**JSON.** Records, extras, rules, items and groups can be saved as JSON. Read them with
-`json.decode_strict`. Plain `json.decode` skips a misspelled name, so a table whose `by_kind` is
-misspelled would link every group by its `fallback`.
-
-**Costs.** Nothing recurses, so no tree is too deep, and a conversion takes O(n log n) time in its
-items and groups. All four conversions of a million items take a second or two together. Reading and
-writing take time in proportion to the text, and a million words go through both forms and back in a
-second or two. Two things can take longer:
-- `Tree.group` copies all that its children hold, so building a tree with it takes its size times
-  its depth. That's about 20 ms for a chain 1,000 groups deep, and several seconds for one of
-  16,000. Build deep trees with `Tree.new`.
-- `to_links` compares a group's children with the kinds in its picks one by one, which matters if a
-  pick lists thousands of kinds. Rules for other kinds of group cost nothing.
-
-Reading takes many times the text's size in memory. On a million words, that was 11 times for
-CoNLL-U and 14 for brackets. So split a large corpus between sentences, and read it in parts.
+## Limits
+- A record has no checksum, so one from another sentence is accepted if it happens to fit. A
+  sentence's extras, which are the rest of its CoNLL-U, fit any sentence that has as many words.
+- Reading CoNLL-U by the wrong kind column gives no warning, since `_` is a kind like any other.
+- Every sentence of CoNLL-U needs a blank line after it, or it's refused as cut short. A cut between
+  sentences can't be seen.
+- A text that begins with a byte order mark is refused.
+- An item's kind and text can't be written if they're empty or have a tab or a line break.
+- A treebank that doesn't escape its backslashes is misread, and a text that really is `-LRB-` is
+  written in a way that other tools won't take for a bracket. See
+  [Backslashes and round brackets](REFERENCE.md#backslashes-and-round-brackets) for what to do.
+- Read saved JSON with `json.decode_strict`, since plain `json.decode` skips a misspelled name.
+- Reading takes 11 to 14 times the text's size in memory, so read a large corpus in parts.
+  [Costs](REFERENCE.md#costs) also names the two calls that can be slow.
 
 ## What's proved
-For all inputs, as long as memory doesn't run out and std, such as its sort, does what it says:
+These hold for all inputs, as long as memory doesn't run out and Stet's standard library does what
+it says.
+
+**Trees and links**
 - Every `Tree` has groups that are unbroken runs of items, and that are nested or apart. In every
   `Links`, each item but the root has one head, and following heads leads to the root. `Links.new`
   accepts all such links, and `Tree.new` all such groups that are in closing order and end with one
@@ -189,9 +89,11 @@ For all inputs, as long as memory doesn't run out and std, such as its sort, doe
 - `Tree.group` puts its children's items side by side, in order, keeps their groups around the same
   items, and adds one group of the given kind around them all. It only fails if there are no
   children. `Tree.item`, `root`, `children`, `kind` and `dependents` give what they say.
-- Converting, lifting and undoing either one keep the items as they were, in order.
 - Every call, constructor and method ends, and so does printing a tree. None of them panics, unless
   you pass `children`, `kind` or `leading_child` a position that isn't in the tree.
+
+**Converting**
+- Converting, lifting and undoing either one keep the items as they were, in order.
 - The child that the rules pick, by the group's kind and its children's, leads its group, and every
   other child's leader is linked to that one's. All of a group's other items descend from its
   leader, and no links cross. `to_links` only fails if the rules pick no child of the group that it
@@ -203,14 +105,15 @@ For all inputs, as long as memory doesn't run out and std, such as its sort, doe
   and its descendants, and has the kind that your Map gives for that item's kind, or else that kind.
 - Converting either way, or lifting, and then going back with the record gives exactly the original.
   If texts or kinds were changed in between, the same groups or links come back with the changed
-  items (proved.stet).
+  items.
+
+**Reading and writing**
 - Whatever is written in brackets reads back as the same trees. Whatever is written in CoNLL-U reads
   back, with the same kind column, as the same links and extras.
-- In brackets, a word is written just as it was read, so long as it has no backslash at its end or
-  before a space, a round bracket or another backslash. In such a word, `-LRB-` is read as `(` and
-  `-RRB-` as `)` if it's an item's text, and they're left alone if it's a kind. Finding the words
-  and groups is only proved for trees that are laid out as `write_brackets` does it. For others,
-  such as a treebank's indented trees, it's only tested.
+- In brackets, a kind or a text is written just as it was read, so long as it has no backslash at
+  its end or before a space, a round bracket or another backslash. In such a text, `-LRB-` is read
+  as `(` and `-RRB-` as `)`, and in such a kind they're left alone. Finding the kinds, texts and
+  groups is only proved for trees that are laid out as `write_brackets` does it.
 - No item's text is written in brackets with a round bracket in it, and a kind's round brackets get
   a backslash.
 - In either form, a text that begins with a byte order mark is refused at line 1, with
@@ -223,8 +126,8 @@ For all inputs, as long as memory doesn't run out and std, such as its sort, doe
   from blank ones.
 - Each column of CoNLL-U is written where it belongs, and each comment, range and empty node in its
   place.
-- Writing only fails for the reasons listed under Faults, and what a `WriteError` says of the
-  sentence is true.
+- Writing only fails for the reasons listed under [Faults](REFERENCE.md#faults), and what a
+  `WriteError` says of the sentence is true.
 
 ## What's checked on every call
 The calls that undo refuse a wrong record by checking their own answer. It's proved that those
@@ -236,25 +139,15 @@ checks let through no other answers than these:
 - `lower` returns links for which `lift` gives the same links and lifts.
 
 ## What's only tested
-- What's printed, JSON and its field names, and the `_` columns of `Sentence.bare`.
-- That text which the package wouldn't write is read rightly: other padding, CRLF, and `\(` or `\)`
-  in an item's text.
-- That bad brackets are refused.
-- The errors' messages, which fault is named when an input has several, and a `ReadError`'s line and
-  reason, except for a byte order mark at the start.
+- Printing, JSON and its field names, and the `_` columns of `Sentence.bare` are only tested.
+- So is reading text that the package wouldn't write, such as a treebank's indented trees, CRLF, and
+  `\(` or `\)` in an item's text, and so is refusing bad brackets.
+- The errors' messages are only tested, as is which fault is named when an input has several. So are
+  a `ReadError`'s line and reason, except for a byte order mark at the start.
+- The costs in time and memory aren't proved. test/scale.stet checks that the time grows about in
+  step with the size, up to 200,000 items, 200,000 groups deep and 40,000 sentences.
 
-Brackets are tried on every short text, and CoNLL-U on many one-character changes to a sample, and
-on a sample that's cut at every byte. A byte order mark is tried at every place in short texts of
-both forms. Short words made of backslashes, brackets and parts of `-LRB-` and `-RRB-` are compared
-with plain models of reading and writing, which also show that a spelling is only broken up where it
-wouldn't read back.
-
-The conversions are also compared with slow, plain models, on every tree of up to 8 items and
-groups, every tree of links on up to 6 items, and larger generated ones. Printing is compared on the
-same trees of groups. test/importer.sh checks that a program that says `must not panic` can add the
-package and make each call.
-
-The costs in time and memory aren't proved. test/scale.stet converts sequences of 200,000 items, and
-converts, prints, reads and writes trees that are 200,000 groups deep. It also reads and writes
-40,000 sentences of 25 words in each form. It fails if one takes far more CPU time than a hundred
-small ones of the same shape.
+The tests also compare the conversions with slow, plain models, on every tree of up to 8 items and
+groups, every tree of links on up to 6 items, and larger generated ones. Printing and escaping have
+models too. Brackets are tried on every short text, and CoNLL-U on a sample that's changed or cut at
+every byte.
