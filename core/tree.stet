@@ -173,6 +173,8 @@ pub fn Tree.group(take kind: Text, children: [Tree]) -> Tree fails TreeError {
     invariant items.size == item_count(children[..done]),
       groups.size == group_count(children[..done])
     invariant are_nested(groups), every each in groups { each.start < each.end <= items.size }
+
+    // Each child so far has its groups here, moved past the items of the children before it.
     invariant every at in 0..done {
       has_moved(
         groups,

@@ -94,7 +94,6 @@ proof fn lines_begin_with_bracket(text: [u8], plan: Plan, trees: [Tree]) {
   claim if is_written_by(text, plan, trees) { text.is_empty() or text[0] == '(' }
 
   if is_written_by(text, plan, trees) and trees.size > 0 {
-    prove plan.rows[0].builds(trees[0])
     prove text == written_line(plan.rows[0].pieces) + written_rows(plan.rows[1..])
   }
 }
